@@ -5,6 +5,8 @@ pub data Spot { x: Int, y: Int }
 
 // The four spots that share an edge with this one.
 pub fn Spot.neighbors(self) -> [Spot; 4] {
+  claim every other: Spot { result.has(other) == share_an_edge(self, other) }
+
   [
     Spot { x: @x, y: @y - 1 },
     Spot { x: @x + 1, y: @y },
