@@ -1,0 +1,83 @@
+// A treasure, and what can become of it.
+import ./grid { Disc, Reach, Spot, share_a_cell }
+import ./ground { Ground }
+import ./passage { is_passage, is_trapped }
+
+// Each treasure lies in the middle of a small cave, which the drop can open without touching it.
+pub table Kind | title: Str | reach: Reach | cave_reach: Reach {
+  pearl        | "Pearl"    | 2            | 42
+  ruby         | "Ruby"     | 5            | 56
+  ammonite     | "Ammonite" | 10           | 72
+  crown        | "Crown"    | 18           | 110
+}
+
+// Why a treasure stayed where it was.
+pub type Obstacle = sealed | dry | narrow
+
+pub type Fate =
+  | buried
+  | lost
+  | stranded(Obstacle)
+  | rising(route: List<Spot>, step: Size)
+  | recovered(route: List<Spot>)
+
+pub data Treasure { kind: Kind, home: Spot, fate: Fate = :buried }
+
+pub fn Treasure.disc(self) -> Disc { Disc { center: @home, reach: @kind.reach } }
+pub fn Treasure.cave(self) -> Disc { Disc { center: @home, reach: @kind.cave_reach } }
+
+pub fn Treasure.spot(self) -> Spot {
+  match @fate {
+    :rising(route, step) => route[step]
+    :recovered(route) => route[route.size - 1]
+    :buried | :lost | :stranded(_) => @home
+  }
+}
+
+// A treasure that has left home is on a passage, and one that's stranded has none.
+pub spec fn is_fair(treasure: Treasure, ground: Ground) -> Bool {
+  match treasure.fate {
+    :rising(route, step) => step < route.size and is_passage(route, ground, treasure.disc())
+    :recovered(route) => is_passage(route, ground, treasure.disc())
+    :stranded(_) => is_trapped(ground, treasure.disc())
+    :buried | :lost => true
+  }
+}
+
+pub fn Treasure.after_meeting(self, drop: Disc) -> Treasure {
+  claim result == if share_a_cell(@disc(), drop) { Treasure { ..self, fate: :lost } } else { self }
+
+  if @disc().touches(drop) { Treasure { ..self, fate: :lost } } else { self }
+}
+
+// Once the water has settled, a treasure that's still buried either sets off or is stranded.
+pub fn Treasure.after_flood(self, ground: Ground) -> Treasure {
+  claim result.kind == @kind and result.home == @home
+  claim if @fate is :buried {
+    result.fate is :rising(_, 0) | :stranded(_) and is_fair(result, ground)
+  } else {
+    result == self
+  }
+
+  if @fate is not :buried { return self }
+  route = passage.find(ground, @disc())
+    else return Treasure { ..self, fate: :stranded(@obstacle(ground)) }
+  Treasure { ..self, fate: :rising(route, 0) }
+}
+
+pub fn Treasure.after_rising(self) -> Treasure {
+  :rising(route, step) = @fate else return self
+  Treasure {
+    ..self,
+    fate: if step + 1 < route.size { :rising(route, step + 1) } else { :recovered(route) },
+  }
+}
+
+fn Treasure.obstacle(self, ground: Ground) -> Obstacle {
+  if ground.at(@home) == :water { return :narrow }
+  is_breach = @cave().spots().any(spot => {
+    spot.neighbors().any(wall => not @cave().covers(wall) and not ground.at(wall).is_rock())
+  })
+
+  if is_breach { :dry } else { :sealed }
+}
