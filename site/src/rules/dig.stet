@@ -1,0 +1,183 @@
+// One throw at one planet, from the chemist's hand to the last treasure.
+import ./drop { Drop, Units }
+import ./flight { Flight, Throw, Vector, nearest_spot }
+import ./grid { Reach, Spot, are_close, is_inside, share_a_cell }
+import ./ground { Cell, Ground, is_about_to_flood }
+import ./treasure { Treasure, is_fair }
+
+pub const ticks_per_second = 300
+
+// A drop that finds no rock for this many ticks starts to boil away, or it could swing for ever.
+const patience = 2 * ticks_per_second
+const units_boiled_per_tick = 25
+
+pub data Planet { ground: Ground, treasures: List<Treasure>, units: Units, spin: F64 }
+
+pub type Phase = falling | flooding | rising | over
+
+// Where the drop was at one tick, and how large.
+pub data Mark { position: Vector, reach: Reach }
+
+pub type Dig {
+  pub readonly ground: Ground,
+  pub readonly drop: Drop,
+  pub readonly treasures: List<Treasure>,
+  pub readonly phase: Phase,
+  pub readonly flight: Flight,
+  pub readonly trail: List<Mark> = [],
+  pub readonly idle_ticks: Int where 0 <= it <= patience = 0,
+  ticks: Int = 0,
+}
+  // The drop falls for just as long as it has units.
+  claim (@phase == :falling) == (@drop.units > 0)
+
+  // A treasure rises only along a flooded passage that fits it, and is stranded only if there's
+  // none.
+  claim every treasure in @treasures { is_fair(treasure, @ground) }
+
+  // The treasures wait for the water to settle, and in the end each one's fate is decided.
+  claim every treasure in @treasures { suits_phase(treasure, @phase) }
+  claim if @phase is :rising | :over {
+    every spot: Spot { not is_about_to_flood(@ground, spot) }
+  }
+
+  // No rock leaves the ground unless the drop pays for it.
+  claim every method {
+    every kind: Cell {
+      if kind.is_rock() {
+        @ground.count(kind) + @drop.dissolved.of(kind)
+          == old @ground.count(kind) + old @drop.dissolved.of(kind)
+      }
+    }
+  }
+
+  // No treasure is added or taken away, and a lost one is lost for good.
+  claim every method {
+    @treasures.size == old @treasures.size and every i, before in old @treasures {
+      @treasures[i].kind == before.kind
+        and @treasures[i].home == before.home
+        and if before.fate == :lost { @treasures[i].fate == :lost }
+    }
+  }
+
+spec fn suits_phase(treasure: Treasure, phase: Phase) -> Bool {
+  match treasure.fate {
+    :buried => phase is :falling | :flooding
+    :rising(_, _) => phase == :rising
+    :recovered(_) | :stranded(_) => phase is :rising | :over
+    :lost => true
+  }
+}
+
+pub fn Dig.new(planet: Planet, throw: Throw) -> Dig {
+  Dig {
+    ground: planet.ground,
+    drop: Drop(nearest_spot(throw.hand()), planet.units),
+    treasures: planet.treasures.map(treasure => Treasure { ..treasure, fate: :buried }),
+    phase: if planet.units > 0 { :falling } else { :flooding },
+    flight: Flight(throw, planet.spin),
+  }
+}
+
+// Moves on by one tick. The water trickles after the drop, and then rushes once it has gone.
+pub fn Dig.advance(edit self) {
+  // A treasure is lost if the drop touches it, and in no other way.
+  claim every i, before in old @treasures {
+    (@treasures[i].fate == :lost)
+      == (before.fate == :lost
+        or (old @drop.units > 0 and share_a_cell(before.disc(), old @drop.disc())))
+  }
+
+  @ticks += 1
+  match @phase {
+    :falling => {
+      if @ticks % 14 == 0 { _ = @ground.seep() }
+      @fall()
+    }
+    :flooding => if @ticks % 3 == 0 { @flood() }
+    :rising => if @ticks % 6 == 0 { @float() }
+    :over => {}
+  }
+}
+
+// One tick of the drop's fall. Water doesn't affect it, so a forecast needs nothing else.
+pub fn Dig.fall(edit self) {
+  proved require @phase == :falling
+  claim every i, before in old @treasures {
+    (@treasures[i].fate == :lost)
+      == (before.fate == :lost or share_a_cell(before.disc(), old @drop.disc()))
+  }
+
+  // The drop goes a cell at a time, and changes only the ground that it covers.
+  claim are_close(old @drop.spot, @drop.spot)
+  claim every spot: Spot {
+    is_inside(spot, old @drop.disc()) or @ground.at(spot) == old @ground.at(spot)
+  }
+
+  // Each tick brings the drop nearer to its end.
+  claim @drop.units < old @drop.units
+    or (@drop.units == old @drop.units and @idle_ticks > old @idle_ticks)
+
+  disc = @drop.disc()
+  @trail.push(Mark { position: @flight.position, reach: disc.reach })
+  @treasures = @treasures.map(treasure => treasure.after_meeting(disc))
+
+  units_before = @drop.units
+  drag = @drop.eat(edit @ground)
+  if @drop.units < units_before {
+    @idle_ticks = 0
+  } else if @idle_ticks < patience {
+    @idle_ticks += 1
+  } else {
+    @drop.waste(units_boiled_per_tick)
+  }
+
+  if @drop.is_gone() {
+    @phase = :flooding
+  } else {
+    @flight.advance(drag, grid.width(disc.reach))
+    @drop.step_toward(nearest_spot(@flight.position))
+  }
+}
+
+// However it's thrown, the drop vanishes in the end.
+pub fn Dig.finish_falling(edit self) {
+  claim terminates
+  claim @drop.units == 0
+
+  while @phase == :falling {
+    decreases (@drop.units, patience - @idle_ticks)
+
+    @fall()
+  }
+}
+
+// Skips to the end, which is the same as `advance` would come to.
+pub fn Dig.finish(edit self) {
+  claim @phase == :over
+
+  @finish_falling()
+  while @phase == :flooding { @flood() }
+  while @phase == :rising { @float() }
+}
+
+fn Dig.flood(edit self) {
+  proved require @phase == :flooding
+
+  if @ground.seep() { return }
+  @treasures = @treasures.map(treasure => treasure.after_flood(@ground))
+  @phase = :rising
+}
+
+fn Dig.float(edit self) {
+  proved require @phase == :rising
+
+  @treasures = @treasures.map(treasure => treasure.after_rising())
+  if not @treasures.any(treasure => treasure.fate is :rising(_, _)) { @phase = :over }
+}
+
+pub fn Dig.is_boiling(self) -> Bool { @phase == :falling and @idle_ticks == patience }
+
+pub fn Dig.recovered_count(self) -> Size {
+  @treasures.count(treasure => treasure.fate is :recovered(_))
+}

@@ -1,0 +1,70 @@
+import ./flight { center_of, planet_radius }
+import ./treasure { Fate, Kind }
+
+const let_go = Throw { stand: 0, angle: 0, strength: 0 }
+
+// A ball of one rock that doesn't spin, so a drop that's let go falls straight down x = 0.
+fn ball(
+  rock: Cell,
+  treasures: [Treasure] = [],
+  has_spring: Bool = true,
+  units: Units = 3000,
+) -> Planet {
+  ground = Ground(spot => {
+    if center_of(spot).length() > planet_radius { return :sky }
+    if treasures.any(treasure => treasure.cave().covers(spot)) { return :hollow }
+    if has_spring and spot.y == -80 and spot.x.abs() < 8 { :water } else { rock }
+  })
+
+  Planet { ground, treasures, units, spin: 0.0 }
+}
+
+fn at(kind: Kind, x: Int, y: Int) -> Treasure { Treasure { kind, home: Spot { x, y } } }
+
+fn finished(planet: Planet, throw: Throw = let_go) -> Dig {
+  var dig = Dig(planet, throw)
+  dig.finish()
+  dig
+}
+
+fn fates(dig: Dig) -> List<Fate> { dig.treasures.map(treasure => treasure.fate) }
+
+test "each treasure meets the fate that its place deserves" {
+  // The drop starts 7 cells wide.
+  treasures = [at(:pearl, 7, -68), at(:pearl, 0, -50), at(:pearl, 40, 0), at(:crown, -10, -25)]
+  dig = finished(ball(:chalk, treasures: treasures))
+  expect fates(dig)[0] is :recovered(_)
+  expect fates(dig)[1..] == [Fate.lost, :stranded(:sealed), :stranded(:narrow)]
+  expect dig.recovered_count() == 1
+}
+
+test "without groundwater, nothing floats" {
+  dig = finished(ball(:chalk, treasures: [at(:pearl, 7, -68)], has_spring: false))
+  expect fates(dig) == [Fate.stranded(:dry)]
+}
+
+test "chalk slows the drop least, and iron most" {
+  speeds = [Cell.chalk, :clay, :iron].map(rock => {
+    var dig = Dig(ball(rock, units: 30_000), let_go)
+    while dig.drop.spot.y < 0 { dig.advance() }
+    dig.flight.velocity.length()
+  })
+
+  expect speeds[0] > speeds[1] + 0.01 and speeds[1] > speeds[2] + 0.01
+}
+
+test "a drop that's stuck swinging in its own shaft boils away" {
+  dig = finished(ball(:chalk))
+  expect dig.drop.wasted > 1000
+  expect dig.drop.wasted + dig.drop.dissolved.chalk == 3000
+}
+
+test "watching a dig ends the same way as skipping it" {
+  throw = each(let_go, Throw { stand: 350, angle: 15, strength: 60 })
+  planet = ball(:clay, treasures: [at(:pearl, 7, -68), at(:ruby, 20, 30)])
+  var watched = Dig(planet, throw)
+  while watched.phase != :over { watched.advance() }
+  skipped = finished(planet, throw: throw)
+  expect watched.ground == skipped.ground and watched.drop == skipped.drop
+  expect watched.treasures == skipped.treasures
+}
