@@ -34,6 +34,15 @@ pub fn Ground.at(self, spot: Spot) -> Cell {
 
 pub fn Ground.count(self, kind: Cell) -> Size { @cells.count(cell => cell == kind) }
 
+pub fn Ground.differences_from(self, other: Ground) -> List<Spot> {
+  var spots = List<Spot>()
+  for index, cell in @cells {
+    if cell != other.cells[index] { spots.push(spot_of(index)) }
+  }
+
+  spots
+}
+
 // Turns one cell of rock into a hollow.
 pub fn Ground.hollow_out(edit self, spot: Spot) {
   require @at(spot).is_rock()

@@ -20,3 +20,8 @@ test "beyond the grid there's only sky" {
   expect ground.at(Spot { x: extent, y: -extent }) == :iron
   expect ground.at(Spot { x: extent + 1, y: 0 }) == :sky
 }
+
+test "two grounds differ in just the cells that aren't alike" {
+  expect sketch("#.#\n##~").differences_from(sketch("#.c\n##."))
+    == [Spot { x: 2, y: 0 }, Spot { x: 2, y: 1 }]
+}
