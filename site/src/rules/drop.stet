@@ -5,7 +5,7 @@ import ./ground { Cell, Ground }
 pub type Units = Int where 0 <= it <= 30_000
 
 // The drop's area follows its units, so it's this many for each step of reach.
-const units_per_reach = 300
+const units_per_reach = 450
 
 // Even the last of a drop is three cells wide.
 pub fn reach_for(units: Units) -> Reach { 2 + units / units_per_reach }

@@ -27,6 +27,6 @@ test "a cell that costs more than is left uses up the drop, and stays whole" {
 }
 
 test "the drop narrows as its units go" {
-  widths = [9000, 6000, 3000, 1000, 1].map(units => grid.width(reach_for(units)))
+  widths = [12_000, 9000, 4500, 1500, 1].map(units => grid.width(reach_for(units)))
   expect widths == [11, 9, 7, 5, 3]
 }

@@ -7,12 +7,13 @@ pub type Vector = Vec2<F64>
 
 pub const planet_radius = 84.0
 const hand_height = 9.0
-const surface_gravity = 0.0026
-const fastest_throw = 0.42
+const fastest_throw = 0.32
 
-// Gravity fades to nothing within about this distance of the center. If it faded evenly all the
-// way from the surface, each orbit would close on itself, and there would be no rosette.
-const core_radius = 30.0
+// Gravity grows toward the center, so each loop overshoots the last and together they make a
+// rosette. Outside the core, a circular orbit has the same speed at any depth. Inside, gravity
+// fades.
+const orbit_speed = 0.42
+const core_radius = 16.0
 
 // The share of its speed that a drop loses to one unit of drag across its whole width.
 const slowing = 0.0002
@@ -53,7 +54,7 @@ pub fn Flight.new(throw: Throw, spin: F64) -> Flight {
 
 // Moves on by a tick, in which a drop of this width met this much drag.
 pub fn Flight.advance(edit self, drag: Int, width: Int) {
-  pull = surface_gravity / (@position.length_squared() + core_radius * core_radius).sqrt()
+  pull = orbit_speed * orbit_speed / (@position.length_squared() + core_radius * core_radius)
 
   // We turn with the planet, so the drop seems to veer the other way, as Foucault's pendulum does.
   veer = vec2(@velocity.y, -@velocity.x) * (2.0 * @spin)
