@@ -17,20 +17,40 @@ pub fn Cell.is_rock(self) -> Bool { self is :chalk | :clay | :iron }
 pub const extent = 88
 const side = 2 * extent + 1
 
-pub type Ground { cells: List<Cell> }
-  claim @cells.size == side * side
+type Cells = List<Cell> where it.size == side * side
 
-pub fn Ground.new(cell_at: fn(Spot) -> Cell) -> Ground {
-  Ground { cells: List.filled_by(side * side, index => cell_at(spot_of(index))) }
+pub type Ground {
+  cells: Cells,
+  // The only spots that water might reach next, which saves searching the whole planet for them.
+  shore: List<Spot>,
+}
+  claim every spot: Spot {
+    if borders_water(@cells, spot) { @shore.has(spot) }
+  }
+
+pub fn Ground.new(fill: fn(Spot) -> Cell) -> Ground {
+  cells: Cells = List.filled_by(side * side, index => fill(spot_of(index)))
+  var shore = List<Spot>()
+  for index, cell in cells {
+    invariant every spot: Spot {
+      if cell_at(cells, spot) == :hollow and index_of(spot) < index { shore.has(spot) }
+    }
+
+    if cell == :hollow { shore.push(spot_of(index)) }
+  }
+
+  Ground { cells, shore }
 }
 
 fn is_on_grid(spot: Spot) -> Bool { -extent <= spot.x <= extent and -extent <= spot.y <= extent }
 fn index_of(spot: Spot) -> Int { (spot.y + extent) * side + spot.x + extent }
 fn spot_of(index: Int) -> Spot { Spot { x: index % side - extent, y: index / side - extent } }
 
-pub fn Ground.at(self, spot: Spot) -> Cell {
-  if is_on_grid(spot) { @cells[index_of(spot)] } else { :sky }
+fn cell_at(cells: Cells, spot: Spot) -> Cell {
+  if is_on_grid(spot) { cells[index_of(spot)] } else { :sky }
 }
+
+pub fn Ground.at(self, spot: Spot) -> Cell { cell_at(@cells, spot) }
 
 pub fn Ground.count(self, kind: Cell) -> Size { @cells.count(cell => cell == kind) }
 
@@ -57,11 +77,17 @@ pub fn Ground.hollow_out(edit self, spot: Spot) {
   }
 
   @cells[index_of(spot)] = :hollow
+  @shore.push(spot)
+}
+
+spec fn borders_water(cells: Cells, spot: Spot) -> Bool {
+  cell_at(cells, spot) == :hollow and any other: Spot {
+    share_an_edge(spot, other) and cell_at(cells, other) == :water
+  }
 }
 
 pub spec fn is_about_to_flood(ground: Ground, spot: Spot) -> Bool {
-  ground.at(spot) == :hollow
-    and any other: Spot { share_an_edge(spot, other) and ground.at(other) == :water }
+  borders_water(ground.cells, spot)
 }
 
 // Water spreads by one cell, into each hollow that's beside it. Returns whether any was.
@@ -76,28 +102,56 @@ pub fn Ground.seep(edit self) -> Bool {
 
   claim not result == every spot: Spot { not is_about_to_flood(old self, spot) }
 
-  var cells = copy @cells, has_spread = false
-  for index, cell in @cells {
-    invariant cells.size == @cells.size
-    invariant every at in 0..cells.size {
-      cells[at]
-        == if at < index and is_about_to_flood(self, spot_of(at)) { :water } else { @cells[at] }
-    }
+  flooding = @shore.filter(spot => @at(spot) == :hollow and @has_water_beside(spot))
+  @shore = flood(edit @cells, flooding)
+  not flooding.is_empty()
+}
 
-    invariant every kind: Cell {
-      if kind.is_rock() { cells.count(other => other == kind) == @count(kind) }
-    }
+// Fills some hollows with water, and returns the spots beside them.
+fn flood(edit cells: Cells, hollows: [Spot]) -> List<Spot> {
+  proved require every spot in hollows { cell_at(cells, spot) == :hollow }
+  claim every spot: Spot {
+    cell_at(cells, spot) == if hollows.has(spot) { :water } else { cell_at(old cells, spot) }
+  }
 
-    invariant has_spread == any at in 0..index { is_about_to_flood(self, spot_of(at)) }
-
-    if cell == :hollow and @has_water_beside(spot_of(index)) {
-      cells[index] = :water
-      has_spread = true
+  claim every kind: Cell {
+    if kind.is_rock() {
+      cells.count(cell => cell == kind) == (old cells).count(cell => cell == kind)
     }
   }
 
-  @cells = cells
-  has_spread
+  claim every spot in hollows {
+    every other: Spot {
+      if share_an_edge(spot, other) { result.has(other) }
+    }
+  }
+
+  var beside = List<Spot>()
+  for done, hollow in hollows {
+    invariant every spot: Spot {
+      cell_at(cells, spot)
+        == if hollows[..done].has(spot) { :water } else { cell_at(old cells, spot) }
+    }
+
+    invariant every kind: Cell {
+      if kind.is_rock() {
+        cells.count(cell => cell == kind) == (old cells).count(cell => cell == kind)
+      }
+    }
+
+    invariant every spot in hollows[..done] {
+      every other: Spot {
+        if share_an_edge(spot, other) { beside.has(other) }
+      }
+    }
+
+    // A hollow may be listed twice, and its neighbors would then multiply with each seep.
+    if cell_at(cells, hollow) == :water { continue }
+    cells[index_of(hollow)] = :water
+    beside.extend(hollow.neighbors())
+  }
+
+  beside
 }
 
 fn Ground.has_water_beside(self, spot: Spot) -> Bool {
