@@ -1,8 +1,52 @@
-import test_tabs { css, open_tab }
+import test_tabs { BrowserTab, wait }
+import ./probes { color_at, looks_like, open_game }
+import ./rules/dig { Dig }
+import ./rules/flight { Throw }
+import ./rules/grid { Disc, Spot }
+import ./rules/ground { Ground }
+import ./worlds/charted
 
-test "the planet has an iron core" with test_tabs {
-  tab = open_tab("/")
-  box = tab.bounding_box(css(".stage"))
-  color = tab.color_at(css("canvas:first-child"), box.width / 2.0, box.height / 2.0)
-  expect color.a == 255 and 60 < color.r < 170
+with test_tabs
+
+// Compares the picture with a ground, at a lattice of cells that are away from any edge.
+fn expect_picture_of(tab: BrowserTab, ground: Ground) {
+  var compared = 0
+  for y in -78..=78 by 13 {
+    for x in -78..=78 by 13 {
+      cell = ground.at(Spot { x, y })
+      if (Disc { center: Spot { x, y }, reach: 5 }).spots().any(spot => ground.at(spot) != cell) {
+        continue
+      }
+
+      expect (x, y, looks_like(tab, x, y)) == (x, y, cell.name)
+      compared += 1
+    }
+  }
+
+  expect compared > 80
+}
+
+test "the picture shows the planet, then the tunnels that were dug, and then the planet again" {
+  set_time_limit(120s)
+  planet = charted.recipes[0].level().planet
+  tab = open_game()
+  expect_picture_of(tab, planet.ground)
+
+  var dig = Dig(planet, Throw { stand: 0, angle: 45, strength: 50 })
+  dig.finish()
+  tab.click("Throw the drop")
+  wait(16s)
+  expect_picture_of(tab, dig.ground)
+
+  tab.click("Throw again")
+  wait(500ms)
+  expect_picture_of(tab, planet.ground)
+}
+
+test "the drop is drawn in the chemist's hand until it's thrown, and then it digs" {
+  tab = open_game()
+  expect color_at(tab, "figures", 0, -93).g == 255 and looks_like(tab, 7, -80) == "clay"
+  tab.click("Throw the drop")
+  wait(1s)
+  expect color_at(tab, "figures", 0, -93).a == 0 and looks_like(tab, 7, -80) == "water"
 }

@@ -1,0 +1,42 @@
+// Helpers for page tests, which read the picture back cell by cell.
+import test_tabs { BrowserTab, TestColor, css, open_blank_tab, wait }
+import ./paint/pen { half_view }
+
+// Painting is most of a test's time, so the tab gets few frames.
+pub fn open_game(address: Str = "/") -> BrowserTab {
+  tab = open_blank_tab()
+  tab.resize(1280, 800)
+  tab.set_frame_rate(4)
+  tab.visit(address)
+  wait(500ms)
+  tab
+}
+
+// Where a point of the planet is, in pixels from the stage's corner.
+pub fn pixel_of(tab: BrowserTab, x: F64, y: F64) -> (F64, F64) {
+  scale = tab.bounding_box(css(".stage")).width / (2.0 * half_view)
+  ((x + half_view) * scale, (y + half_view) * scale)
+}
+
+pub fn color_at(tab: BrowserTab, canvas: Str, x: Int, y: Int) -> TestColor {
+  (left, top) = pixel_of(tab, F64(x), F64(y))
+  tab.color_at(css("canvas.{canvas}"), left, top)
+}
+
+// What a person would take a cell to be, from its color.
+pub fn looks_like(tab: BrowserTab, x: Int, y: Int) -> Str {
+  opening = color_at(tab, "openings", x, y)
+  if opening.a > 0 {
+    return if opening.b > 150 { "water" } else { "hollow" }
+  }
+
+  rock = color_at(tab, "rock", x, y)
+  if rock.a < 255 { return "sky" }
+  if rock.g > 170 and rock.r > rock.b {
+    "chalk"
+  } else if rock.r > rock.b + 70 {
+    "clay"
+  } else {
+    "iron"
+  }
+}
