@@ -75,9 +75,11 @@ pub fn Treasure.after_rising(self) -> Treasure {
 
 fn Treasure.obstacle(self, ground: Ground) -> Obstacle {
   if ground.at(@home) == :water { return :narrow }
-  is_breach = @cave().spots().any(spot => {
+  if @is_cave_open(ground) { :dry } else { :sealed }
+}
+
+pub fn Treasure.is_cave_open(self, ground: Ground) -> Bool {
+  @cave().spots().any(spot => {
     spot.neighbors().any(wall => not @cave().covers(wall) and not ground.at(wall).is_rock())
   })
-
-  if is_breach { :dry } else { :sealed }
 }

@@ -1,7 +1,8 @@
 // The planet that's being played, the throw, and the dig that it starts.
-import ../rules/dig { Phase }
+import ../rules/dig { Mark, Phase }
 import ../rules/flight { Throw }
 import ../worlds/charted
+import ./forecast { Forecast }
 import ./playback { Playback }
 
 const first_throw = Throw { stand: 0, angle: 45, strength: 50 }
@@ -12,6 +13,10 @@ pub var throw = first_throw
 // This is none while the player is aiming.
 pub var playback: Playback? = none
 
+// The trail of the last drop that was thrown at this planet.
+pub var ghost: List<Mark> = []
+
+pub live forecast = Forecast(@level.planet, @throw)
 pub live phase: Phase? = @playback?.dig.phase
 pub live is_digging = @phase is some(phase) and phase != :over
 
@@ -23,7 +28,10 @@ pub fn skip() {
   if edit @playback is some(playback) { playback.skip() }
 }
 
-pub fn aim_again() { @playback = none }
+pub fn aim_again() {
+  if @playback is some(playback) { @ghost = playback.dig.trail }
+  @playback = none
+}
 
 task play {
   run while @is_digging

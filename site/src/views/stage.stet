@@ -3,6 +3,7 @@ import browser
 import ../paint/figures
 import ../paint/openings
 import ../paint/pen { Pen, canvas_pixels, pen_for, wipe }
+import ../paint/plan
 import ../paint/rock
 import ../rules/dig { Dig }
 import ../rules/drop { reach_for }
@@ -65,7 +66,13 @@ fn animate(canvas: HTMLCanvasElement) {
 }
 
 fn paint_plan(pen: Pen, seconds: F64) {
-  for treasure in game.level.planet.treasures { figures.treasure(pen, treasure, seconds) }
+  plan.ghost(pen, game.ghost)
+  plan.forecast(pen, game.forecast.trail, seconds)
+  for index, treasure in game.level.planet.treasures {
+    figures.treasure(pen, treasure, seconds)
+    plan.outlook(pen, treasure, game.forecast.outlooks[index])
+  }
+
   figures.drop(pen, game.throw.hand(), reach_for(game.level.planet.units), seconds)
 }
 

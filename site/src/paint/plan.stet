@@ -1,0 +1,72 @@
+// Paints what the player aims by.
+import browser
+import vectors { vec2 }
+import ../rules/dig { Mark }
+import ../rules/flight { center_of }
+import ../rules/treasure { Treasure }
+import ../state/forecast { Outlook }
+import ./figures { radius_of }
+import ./pen { Pen, trace_circle }
+
+const ticks_per_piece = 30
+
+// A band as wide as the tunnel will be, with dots marching along it that fade where it ends.
+pub fn forecast(pen: Pen, trail: [Mark], seconds: F64) {
+  pen.line_cap = :butt
+  pen.stroke_style = "#1b1424"
+  for start in 0..trail.size by ticks_per_piece {
+    pen.global_alpha = 0.3 * strength_at(start, trail.size)
+    pen.line_width = 2.0 * radius_of(trail[start].reach)
+    stroke_trail(pen, trail[start..min(start + ticks_per_piece + 1, trail.size)])
+  }
+
+  pen.line_cap = :round
+  pen.fill_style = "#c8ff7a"
+  pen.stroke_style = "#24400c"
+  pen.line_width = 0.25
+  for tick in (seconds * 25.0).to_int_clamped() % 10..trail.size by 10 {
+    pen.global_alpha = strength_at(tick, trail.size)
+    pen.begin_path()
+    trace_circle(pen, trail[tick].position, 0.65)
+    pen.fill()
+    pen.stroke()
+  }
+
+  pen.global_alpha = 1.0
+}
+
+fn strength_at(tick: Int, ticks: Int) -> F64 { min(F64(ticks - tick) / 250.0, 1.0) }
+
+// Where the last drop went, all the way to its end.
+pub fn ghost(pen: Pen, trail: [Mark]) {
+  pen.stroke_style = "rgb(70 50 150 / 0.55)"
+  pen.line_width = 0.45
+  stroke_trail(pen, trail)
+}
+
+fn stroke_trail(pen: Pen, trail: [Mark]) {
+  last = trail.last() else return
+  pen.begin_path()
+  for tick in 0..trail.size by 3 { pen.line_to(trail[tick].position.x, trail[tick].position.y) }
+  pen.line_to(last.position.x, last.position.y)
+  pen.stroke()
+}
+
+// A green ring for a cave that the drop will open, and a red cross for a treasure that it will hit.
+pub fn outlook(pen: Pen, treasure: Treasure, outlook: Outlook) {
+  if outlook == :unreached { return }
+  center = center_of(treasure.home)
+  radius = radius_of(treasure.kind.cave_reach) + 0.8
+  pen.stroke_style = if outlook == :doomed { "#ff4d5e" } else { "#8df03c" }
+  pen.line_width = 1.2
+  pen.begin_path()
+  trace_circle(pen, center, radius)
+  if outlook == :doomed {
+    for arm in [vec2(0.7, 0.7) * radius, vec2(0.7, -0.7) * radius] {
+      pen.move_to(center.x - arm.x, center.y - arm.y)
+      pen.line_to(center.x + arm.x, center.y + arm.y)
+    }
+  }
+
+  pen.stroke()
+}
