@@ -38,7 +38,7 @@ test "the picture shows the planet, then the tunnels that were dug, and then the
   wait(16s)
   expect_picture_of(tab, dig.ground)
 
-  tab.click("Throw again")
+  tab.click("Aim again")
   wait(500ms)
   expect_picture_of(tab, planet.ground)
 }

@@ -3,8 +3,9 @@ import test_tabs { BrowserTab, TestColor, css, open_blank_tab, wait }
 import ./paint/pen { half_view }
 
 // Painting is most of a test's time, so the tab gets few frames.
-pub fn open_game(address: Str = "/") -> BrowserTab {
+pub fn open_game(address: Str = "/", has_touch_screen: Bool = false) -> BrowserTab {
   tab = open_blank_tab()
+  if has_touch_screen { tab.add_touch_screen() }
   tab.resize(1280, 800)
   tab.set_frame_rate(4)
   tab.visit(address)
@@ -40,3 +41,5 @@ pub fn looks_like(tab: BrowserTab, x: Int, y: Int) -> Str {
     "iron"
   }
 }
+
+pub fn dials(tab: BrowserTab) -> List<Text> { tab.texts(css(".dial .reading")) }

@@ -2,11 +2,12 @@
 import browser
 import vectors { vec2 }
 import ../rules/dig { Mark }
-import ../rules/flight { center_of }
+import ../rules/flight { Throw, center_of }
 import ../rules/treasure { Treasure }
+import ../state/aim
 import ../state/forecast { Outlook }
 import ./figures { radius_of }
-import ./pen { Pen, trace_circle }
+import ./pen { Pen, fill_circle, trace_circle }
 
 const ticks_per_piece = 30
 
@@ -69,4 +70,33 @@ pub fn outlook(pen: Pen, treasure: Treasure, outlook: Outlook) {
   }
 
   pen.stroke()
+}
+
+// The throw's direction and strength, with a knob at the tip to drag.
+pub fn arrow(pen: Pen, throw: Throw) {
+  (tail, tip) = (throw.hand() + throw.direction() * 6.5, aim.arrow_tip(throw))
+  for (color, width) in [("rgb(20 16 36 / 0.75)", 1.7), ("#ffffff", 0.8)] {
+    pen.stroke_style = color
+    pen.line_width = width
+    pen.begin_path()
+    pen.move_to(tail.x, tail.y)
+    pen.line_to(tip.x, tip.y)
+    pen.stroke()
+  }
+
+  fill_circle(pen, tip, 3.2, "rgb(20 16 36 / 0.75)")
+  fill_circle(pen, tip, 2.7, "#ffffff")
+  fill_circle(pen, tip, 1.3, "#4aa318")
+}
+
+// The ring that the chemist can be dragged along.
+pub fn track(pen: Pen) {
+  pen.fill_style = "rgb(255 255 255 / 0.3)"
+  pen.begin_path()
+  for degrees in 0..360 by 3 {
+    hand = Throw { stand: degrees, angle: 0, strength: 0 }.hand()
+    trace_circle(pen, hand, if degrees % 30 == 0 { 0.6 } else { 0.25 })
+  }
+
+  pen.fill()
 }

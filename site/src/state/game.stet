@@ -2,6 +2,7 @@
 import ../rules/dig { Mark, Phase }
 import ../rules/flight { Throw }
 import ../worlds/charted
+import ./aim { Dial }
 import ./forecast { Forecast }
 import ./playback { Playback }
 
@@ -20,12 +21,24 @@ pub live forecast = Forecast(@level.planet, @throw)
 pub live phase: Phase? = @playback?.dig.phase
 pub live is_digging = @phase is some(phase) and phase != :over
 
-pub fn release() {
-  if @playback is none { @playback = Playback(@level.planet, @throw) }
+// A dig that's under way can't be steered. One that's over is cleared away.
+pub fn aim(new_throw: Throw) {
+  if @is_digging { return }
+  aim_again()
+  @throw = new_throw
 }
 
-pub fn skip() {
-  if edit @playback is some(playback) { playback.skip() }
+pub fn turn(dial: Dial, steps: Int) { aim(dial.set(@throw, dial.reading(@throw) + steps)) }
+
+// Does whatever comes next: throws the drop, skips to the end, or clears the dig away.
+pub fn go() {
+  if @phase == :over {
+    aim_again()
+  } else if edit @playback is some(playback) {
+    playback.skip()
+  } else {
+    @playback = Playback(@level.planet, @throw)
+  }
 }
 
 pub fn aim_again() {

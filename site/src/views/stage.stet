@@ -8,9 +8,19 @@ import ../paint/rock
 import ../rules/dig { Dig }
 import ../rules/drop { reach_for }
 import ../state/game
+import ./pointer
 
 pub view Stage() {
-  <div class="stage" role="img" aria-label="{game.level.recipe.name}, cut in half">
+  <div
+    class="stage"
+    class.busy={game.is_digging}
+    role="img"
+    aria-label="{game.level.recipe.name}, cut in half"
+    on.pointerdown={pointer.press(event)}
+    on.pointermove={pointer.move(event)}
+    on.pointerup={pointer.lift(event)}
+    on.pointercancel={pointer.cancel(event)}
+  >
     <canvas
       class="rock"
       width={canvas_pixels}
@@ -66,6 +76,7 @@ fn animate(canvas: HTMLCanvasElement) {
 }
 
 fn paint_plan(pen: Pen, seconds: F64) {
+  plan.track(pen)
   plan.ghost(pen, game.ghost)
   plan.forecast(pen, game.forecast.trail, seconds)
   for index, treasure in game.level.planet.treasures {
@@ -73,6 +84,7 @@ fn paint_plan(pen: Pen, seconds: F64) {
     plan.outlook(pen, treasure, game.forecast.outlooks[index])
   }
 
+  plan.arrow(pen, game.throw)
   figures.drop(pen, game.throw.hand(), reach_for(game.level.planet.units), seconds)
 }
 

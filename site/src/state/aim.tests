@@ -1,0 +1,28 @@
+import vectors { vec2 }
+
+const from_top = Throw { stand: 0, angle: 45, strength: 50 }
+
+fn pressed(throw: Throw, point: Vector) -> Throw { dragged(throw, grip_at(throw, point), point) }
+
+test "taking hold of the arrow's tip doesn't change the throw" (throw: Throw) {
+  expect pressed(throw, arrow_tip(throw)) == throw
+}
+
+test "a press on the planet aims there" {
+  expect pressed(from_top, vec2(0.0, -61.0)) == Throw { stand: 0, angle: 0, strength: 40 }
+  expect pressed(from_top, vec2(-50.0, -43.0)) == Throw { stand: 0, angle: -45, strength: 100 }
+}
+
+test "a press in the sky brings the chemist there, but one on her leaves her in place" {
+  expect pressed(from_top, vec2(-100.0, 0.0)) == Throw { ..from_top, stand: 270 }
+  expect pressed(from_top, vec2(-10.0, -92.0)) == from_top
+}
+
+test "an arrow that's dragged up into the sky stops at the widest angle" {
+  expect dragged(from_top, :arrow, vec2(30.0, -120.0)).angle == 80
+}
+
+expect Dial.stand.set(from_top, -1).stand == 359 and Dial.stand.set(from_top, 360).stand == 0
+
+expect Dial.strength.set(from_top, 101).strength == 100
+  and Dial.angle.set(from_top, -81).angle == -80

@@ -1,0 +1,68 @@
+// The dials that set a throw, and the buttons that make it.
+import icons { Icon }
+import ../state/aim { Dial }
+import ../state/game
+
+pub view Controls() {
+  <section class="controls" aria-label="The throw">
+    for dial in Dial.all { <Slider dial={dial}/> }
+    <div class="buttons">
+      // It stays one button throughout, so that it keeps the focus and Space goes on working.
+      <button id="go" class="primary" on.click={press_go(event)}>{@go_label}</button>
+      if game.is_digging {
+        <button
+          on.click={
+            game.aim_again()
+            Window.focus("go")
+          }
+        >
+          "Stop"
+        </button>
+      }
+    </div>
+  </section>
+}
+
+live go_label = if game.phase is none {
+  "Throw the drop"
+} else if game.is_digging {
+  "Skip to the end"
+} else {
+  "Aim again"
+}
+
+// The second half of a double click would skip the dig that the first half began.
+fn press_go(event: PointerEvent) {
+  if event.click_count <= 1 { game.go() }
+}
+
+view Slider(dial: Dial) {
+  live reading = dial.reading(game.throw)
+
+  <fieldset class="dial" disabled={game.is_digging}>
+    <label for={dial.name}>{dial.label}</label>
+    <button
+      class="ghost icon small"
+      aria-label="Decrease {dial.label.lower_ascii()}"
+      on.click={game.turn(dial, -1)}
+    >
+      <Icon name={icons.minus}/>
+    </button>
+    <input
+      id={dial.name}
+      type="range"
+      min={dial.least}
+      max={dial.most}
+      value={@reading}
+      on.input={game.aim(dial.set(game.throw, value))}
+    />
+    <button
+      class="ghost icon small"
+      aria-label="Increase {dial.label.lower_ascii()}"
+      on.click={game.turn(dial, 1)}
+    >
+      <Icon name={icons.plus}/>
+    </button>
+    <span class="reading">"{@reading}{dial.unit}"</span>
+  </fieldset>
+}
