@@ -66,3 +66,43 @@ main {
 .buttons { display: flex; gap: 0.5rem; margin-top: 0.6rem; }
 .buttons button { min-height: 2.75rem; }
 #go { flex: 1; background: var(--solvent); color: #14240a; font-size: 1rem; font-weight: 650; }
+
+.notebook h2 { font-size: 1.6rem; line-height: 1.15; }
+.notebook p { margin: 0; }
+.notebook hgroup p { margin-top: 0.2rem; color: var(--muted-foreground); font-size: 0.875rem; }
+
+.treasures { display: grid; gap: 0.3rem; margin: 0; list-style: none; }
+.treasures li { display: flex; align-items: center; gap: 0.55rem; margin: 0; }
+.treasures small { color: var(--muted-foreground); }
+.jewel { flex: none; width: 1.25rem; }
+.remark { margin-inline-start: auto; font-size: 0.85rem; }
+.tone-plain { color: var(--muted-foreground); }
+.tone-good { color: var(--solvent); }
+.tone-warning { color: #ffc86b; }
+.tone-bad { color: #ff8b96; }
+
+.ledger { font-variant-numeric: tabular-nums; }
+.ledger p { display: flex; align-items: baseline; justify-content: space-between; }
+.ledger dl { display: grid; grid-template-columns: repeat(3, 1fr); gap: 0; margin: 0; font-size: 0.8rem; }
+.ledger dl div { display: block; }
+.ledger dt { color: var(--foreground); font-size: inherit; font-weight: normal; }
+.ledger dd { margin: 0 0 0 1rem; color: var(--muted-foreground); }
+
+.gauge {
+  display: flex;
+  height: 0.6rem;
+  margin-block: 0.4rem 0.55rem;
+  overflow: hidden;
+  border-radius: 1rem;
+  background: var(--line);
+}
+
+.swatch { display: inline-block; width: 0.65rem; height: 0.65rem; margin-inline-end: 0.35rem; border-radius: 50%; }
+.solvent { background: var(--solvent); }
+.rock-chalk { background: #eaddc3; }
+.rock-clay { background: #c6653f; }
+.rock-iron { background: #66728a; }
+
+/* The status has room for two lines, so that the dials stay still as it changes. */
+.throwing [role="status"] { display: flex; align-items: center; min-height: 2.6rem; margin-bottom: 0.3rem; font-size: 0.9rem; line-height: 1.3; }
+.throwing .verdict { color: var(--solvent); font: 1.1rem / 1.15 var(--font-heading); }

@@ -1,11 +1,11 @@
-import ./views/controls { Controls }
+import ./views/notebook { Notebook }
 import ./views/stage { Stage }
 
 view Page() {
   <div class="game dark">
     <main>
       <Stage/>
-      <div class="notebook"><Controls/></div>
+      <Notebook/>
     </main>
   </div>
 }

@@ -1,6 +1,7 @@
 // Helpers for page tests, which read the picture back cell by cell.
 import test_tabs { BrowserTab, TestColor, css, open_blank_tab, wait }
 import ./paint/pen { half_view }
+import ./rules/flight { Throw }
 
 // Painting is most of a test's time, so the tab gets few frames.
 pub fn open_game(address: Str = "/", has_touch_screen: Bool = false) -> BrowserTab {
@@ -43,3 +44,16 @@ pub fn looks_like(tab: BrowserTab, x: Int, y: Int) -> Str {
 }
 
 pub fn dials(tab: BrowserTab) -> List<Text> { tab.texts(css(".dial .reading")) }
+pub fn remarks(tab: BrowserTab) -> List<Text> { tab.texts(css(".treasures .remark")) }
+pub fn status(tab: BrowserTab) -> Text { tab.texts(css(".throwing [role=status]")).join("") }
+
+pub fn set_dials(tab: BrowserTab, throw: Throw) {
+  tab.type("Position", "{throw.stand}")
+  tab.type("Angle", "{throw.angle}")
+  tab.type("Strength", "{throw.strength}")
+}
+
+pub fn throw_and_skip(tab: BrowserTab) {
+  tab.click("Throw the drop")
+  tab.click("Skip to the end")
+}

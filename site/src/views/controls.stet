@@ -4,7 +4,7 @@ import ../state/aim { Dial }
 import ../state/game
 
 pub view Controls() {
-  <section class="controls" aria-label="The throw">
+  <div class="controls">
     for dial in Dial.all { <Slider dial={dial}/> }
     <div class="buttons">
       // It stays one button throughout, so that it keeps the focus and Space goes on working.
@@ -20,7 +20,7 @@ pub view Controls() {
         </button>
       }
     </div>
-  </section>
+  </div>
 }
 
 live go_label = if game.phase is none {

@@ -1,0 +1,99 @@
+// The chemist's notes on the planet, its treasures and her drop.
+import ../paint/art
+import ../rules/drop { Drop }
+import ../rules/flight { nearest_spot }
+import ../rules/grid
+import ../rules/ground { Cell }
+import ../rules/treasure { Kind }
+import ../state/game
+import ./controls { Controls }
+import ./wording { Remark }
+
+pub view Notebook() {
+  live status = if game.playback is some(playback) {
+    wording.about_dig(playback.dig)
+  } else {
+    wording.how_to_aim
+  }
+
+  <div class="notebook">
+    <hgroup>
+      <h2>{game.level.recipe.name}</h2>
+      <p>{game.level.recipe.blurb}</p>
+    </hgroup>
+    <Treasures/>
+    <Ledger/>
+    <section class="throwing" aria-label="The throw">
+      <p role="status" class.verdict={game.phase == :over}>{@status}</p>
+      <Controls/>
+    </section>
+  </div>
+}
+
+view Treasures() {
+  <ul class="treasures" aria-label="Treasures">
+    for index, treasure in game.level.planet.treasures key index {
+      remark = remark_on(index)
+      <li>
+        <Jewel kind={treasure.kind}/>
+        <span class="name">
+          "{treasure.kind.title} " <small>"{grid.width(treasure.kind.reach)} wide"</small>
+        </span>
+        <span class="remark tone-{remark.tone.name}">{remark.text}</span>
+      </li>
+    }
+  </ul>
+}
+
+fn remark_on(index: Int) -> Remark {
+  playback = game.playback else return wording.about_outlook(game.forecast.outlooks[index])
+  wording.about_fate(playback.dig.treasures[index].fate)
+}
+
+view Jewel(kind: Kind) {
+  <svg class="jewel" viewBox="-11 -11 22 22" aria-hidden="true">
+    for index, shape in art.treasure(kind) key index { <path d={shape.path} fill={shape.color}/> }
+  </svg>
+}
+
+const rocks: List<Cell> = [:chalk, :clay, :iron]
+
+// Where the drop's units have gone, as a bar and in figures.
+view Ledger() {
+  live drop =
+    game.playback?.dig.drop else Drop(nearest_spot(game.throw.hand()), game.level.planet.units)
+
+  fn percent(units: Int) -> F64 { 100.0 * F64(units) / F64(max(@drop.starting_units, 1)) }
+
+  <section class="ledger" aria-label="The drop">
+    <p>
+      <strong>{@drop.units.with_noun("unit", "units")}</strong>
+      <span class="muted">
+        if not @drop.is_gone() {
+          "{grid.width(@drop.disc().reach)} cells wide"
+        } else if @drop.wasted > 0 {
+          "{@drop.wasted.with_commas()} wasted"
+        } else {
+          "none wasted"
+        }
+      </span>
+    </p>
+    <div class="gauge" aria-hidden="true">
+      <span class="solvent" style.width="{percent(@drop.units)}%"></span>
+      for rock in rocks {
+        <span
+          class="rock-{rock.name}"
+          style.width="{percent(@drop.dissolved.of(rock) * rock.cost)}%"
+        ></span>
+      }
+    </div>
+    <dl>
+      for rock in rocks {
+        <div>
+          <dt><span class="swatch rock-{rock.name}"></span>"{rock.name} costs {rock.cost}"</dt>
+          <dd>{@drop.dissolved.of(rock).with_noun("cell", "cells")}</dd>
+        </div>
+      }
+    </dl>
+  </section>
+}

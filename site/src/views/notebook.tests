@@ -1,0 +1,54 @@
+import test_tabs { BrowserTab, css, wait }
+import ../probes { open_game, remarks, set_dials, status, throw_and_skip }
+import ../rules/dig { Dig }
+import ../rules/flight { Throw }
+import ../worlds/charted
+
+with test_tabs
+
+fn ledger(tab: BrowserTab) -> List<Text> { tab.texts(css(".ledger p > *, .ledger dd")) }
+
+test "before a throw, the notebook lists the treasures, the drop and the prices" {
+  tab = open_game()
+  expect tab.texts(css(".treasures .name")) == ["Ruby 5 wide", "Ruby 5 wide"]
+  expect ledger(tab) == ["7,500 units", "9 cells wide", "0 cells", "0 cells", "0 cells"]
+  expect tab.texts(css(".ledger dt")) == ["chalk costs 1", "clay costs 2", "iron costs 5"]
+}
+
+test "after a throw, the ledger has the cells that are missing from the ground" {
+  planet = charted.recipes[0].level().planet
+  var dig = Dig(planet, Throw { stand: 0, angle: 45, strength: 50 })
+  dig.finish()
+  missing = rocks.map(rock => planet.ground.count(rock) - dig.ground.count(rock))
+  wasted = 7500 - missing[0] - 2 * missing[1] - 5 * missing[2]
+
+  tab = open_game()
+  throw_and_skip(tab)
+  expect ledger(tab)[..2]
+    == ["0 units", if wasted == 0 { "none wasted" } else { "{wasted} wasted" }]
+  expect ledger(tab)[2..] == missing.map(count => "{count.with_commas()} cells")
+
+  gauge = tab.bounding_box(css(".gauge")).width
+  expect tab.bounding_box(css(".gauge .rock-iron")).width
+    .is_near(gauge * F64(5 * missing[2]) / 7500.0, 0.5)
+}
+
+test "the notebook follows a perfect throw from the fall to the last treasure" {
+  set_time_limit(120s)
+  tab = open_game()
+  set_dials(tab, charted.recipes[0].solution)
+  tab.click("Throw the drop")
+  var said: List<Text> = [status(tab)]
+  while not tab.is_visible("Aim again") {
+    wait(250ms)
+    if said.last() != status(tab) { said.push(status(tab)) }
+  }
+
+  expect said == [
+    "The drop is eating its way through.",
+    "The drop is gone. The water is finding its way.",
+    "The water has settled, and what can float is rising.",
+    "A perfect throw! You recovered every treasure.",
+  ]
+  expect remarks(tab) == ["Recovered", "Recovered"]
+}

@@ -1,0 +1,45 @@
+// What the notebook says about a dig and its treasures.
+import ../rules/dig { Dig }
+import ../rules/treasure { Fate }
+import ../state/forecast { Outlook }
+
+pub type Tone = plain | good | warning | bad
+pub data Remark { text: Text, tone: Tone }
+
+pub fn about_outlook(outlook: Outlook) -> Remark {
+  match outlook {
+    :unreached => Remark { text: "Buried", tone: :plain }
+    :opened => Remark { text: "Its cave will open", tone: :good }
+    :doomed => Remark { text: "The drop will hit it", tone: :bad }
+  }
+}
+
+pub fn about_fate(fate: Fate) -> Remark {
+  match fate {
+    :buried => Remark { text: "Buried", tone: :plain }
+    :lost => Remark { text: "Dissolved", tone: :bad }
+    :stranded(:sealed) => Remark { text: "Still sealed in", tone: :warning }
+    :stranded(:dry) => Remark { text: "No water reached it", tone: :warning }
+    :stranded(:narrow) => Remark { text: "Passage too narrow", tone: :warning }
+    :rising(_, _) => Remark { text: "Floating up", tone: :good }
+    :recovered(_) => Remark { text: "Recovered", tone: :good }
+  }
+}
+
+pub const how_to_aim = "Drag on the planet to aim, or in the sky to walk round it."
+
+pub fn about_dig(dig: Dig) -> Text {
+  match dig.phase {
+    :falling if dig.is_boiling() => "With no rock to eat, the drop is boiling away."
+    :falling => "The drop is eating its way through."
+    :flooding => "The drop is gone. The water is finding its way."
+    :rising => "The water has settled, and what can float is rising."
+    :over => verdict(dig.recovered_count(), dig.treasures.size)
+  }
+}
+
+fn verdict(recovered: Int, buried: Int) -> Text {
+  if recovered == buried { return "A perfect throw! You recovered every treasure." }
+  if recovered == 0 { return "Nothing came up, but what a pretty hole." }
+  "You recovered {recovered} of {buried} treasures."
+}
