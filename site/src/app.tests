@@ -45,7 +45,7 @@ test "the picture shows the planet, then the tunnels that were dug, and then the
 
 test "the drop is drawn in the chemist's hand until it's thrown, and then it digs" {
   tab = open_game()
-  expect color_at(tab, "figures", 0, -93).g == 255 and looks_like(tab, 7, -80) == "clay"
+  expect color_at(tab, "figures", 0, -93).g == 255 and looks_like(tab, 7, -80) == "chalk"
   tab.click("Throw the drop")
   wait(1s)
   expect color_at(tab, "figures", 0, -93).a == 0 and looks_like(tab, 7, -80) == "water"

@@ -53,12 +53,18 @@ fn stroke_trail(pen: Pen, trail: [Mark]) {
   pen.stroke()
 }
 
-// A green ring for a cave that the drop will open, and a red cross for a treasure that it will hit.
+table ring_color(outlook: Outlook) -> Str {
+  :cracked => "#ffb020"
+  :doomed  => "#ff4d5e"
+  else     => "#8df03c"
+}
+
+// A ring for a cave that the drop will reach, with a cross if it will hit the treasure.
 pub fn outlook(pen: Pen, treasure: Treasure, outlook: Outlook) {
   if outlook == :unreached { return }
   center = center_of(treasure.home)
   radius = radius_of(treasure.kind.cave_reach) + 0.8
-  pen.stroke_style = if outlook == :doomed { "#ff4d5e" } else { "#8df03c" }
+  pen.stroke_style = ring_color(outlook)
   pen.line_width = 1.2
   pen.begin_path()
   trace_circle(pen, center, radius)

@@ -1,10 +1,14 @@
 // The start of a throw, played in advance so that the player can aim. The rest is left to guess.
 import ../rules/dig { Dig, Mark, Planet }
 import ../rules/flight { Throw }
+import ../rules/ground { Ground }
+import ../rules/passage
+import ../rules/treasure { Treasure }
 
 const most_ticks = 2400
 
-pub type Outlook = unreached | opened | doomed
+// A cave is `cracked` if the way out of it is still too narrow for its treasure.
+pub type Outlook = unreached | cracked | opened | doomed
 
 // There's an outlook for each of the planet's treasures.
 pub data Forecast { trail: List<Mark>, outlooks: List<Outlook> }
@@ -18,10 +22,17 @@ pub fn Forecast.new(planet: Planet, throw: Throw) -> Forecast {
     dig.fall()
   }
 
-  outlooks = dig.treasures.map(treasure => {
-    if treasure.fate == :lost { return Outlook.doomed }
-    if treasure.is_cave_open(dig.ground) { :opened } else { :unreached }
-  })
+  // Only the width of the tunnels is in question here, so suppose that they'll all flood.
+  flooded =
+    Ground(spot => if dig.ground.at(spot) == :hollow { :water } else { dig.ground.at(spot) })
+  Forecast {
+    trail: dig.trail,
+    outlooks: dig.treasures.map(treasure => outlook_for(treasure, flooded)),
+  }
+}
 
-  Forecast { trail: dig.trail, outlooks }
+fn outlook_for(treasure: Treasure, flooded: Ground) -> Outlook {
+  if treasure.fate == :lost { return :doomed }
+  if not treasure.is_cave_open(flooded) { return :unreached }
+  if passage.find(flooded, treasure.disc()) is none { :cracked } else { :opened }
 }

@@ -1,10 +1,10 @@
 import ../worlds/charted
 
 // Its spin keeps a drop in the soft outer rock, so falls are longest here.
-const whirligig: Planet = charted.recipes[4].level().planet
+fn whirligig() -> Planet { charted.recipes[4].level().planet }
 
 fn seconds_to_play(throw: Throw, frame_rate: Int) -> Int {
-  var playback = Playback(whirligig, throw), frames = 0
+  var playback = Playback(whirligig(), throw), frames = 0
   while playback.dig.phase != :over {
     playback.advance(1.0 / F64(frame_rate))
     frames += 1

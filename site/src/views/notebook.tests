@@ -1,5 +1,5 @@
-import test_tabs { BrowserTab, css, wait }
-import ../probes { open_game, remarks, set_dials, status, throw_and_skip }
+import test_tabs { BrowserTab, TestColor, css, wait }
+import ../probes { color_at, open_game, remarks, set_dials, status, throw_and_skip }
 import ../rules/dig { Dig }
 import ../rules/flight { Throw }
 import ../worlds/charted
@@ -10,7 +10,7 @@ fn ledger(tab: BrowserTab) -> List<Text> { tab.texts(css(".ledger p > *, .ledger
 
 test "before a throw, the notebook lists the treasures, the drop and the prices" {
   tab = open_game()
-  expect tab.texts(css(".treasures .name")) == ["Ruby 5 wide", "Ruby 5 wide"]
+  expect tab.texts(css(".treasures .name")) == ["Ruby 5 wide", "Pearl 3 wide"]
   expect ledger(tab) == ["7,500 units", "9 cells wide", "0 cells", "0 cells", "0 cells"]
   expect tab.texts(css(".ledger dt")) == ["chalk costs 1", "clay costs 2", "iron costs 5"]
 }
@@ -51,4 +51,24 @@ test "the notebook follows a perfect throw from the fall to the last treasure" {
     "A perfect throw! You recovered every treasure.",
   ]
   expect remarks(tab) == ["Recovered", "Recovered"]
+}
+
+test "the first throw recovers one treasure, as its forecast said that it might" {
+  tab = open_game()
+  expect remarks(tab) == ["Its cave will open", "Buried"]
+  throw_and_skip(tab)
+  expect remarks(tab) == ["Recovered", "Dissolved"]
+  expect status(tab) == "You recovered 1 of 2 treasures."
+}
+
+test "a treasure that's forecast to be hit is crossed out, and is dissolved" {
+  tab = open_game()
+  tab.type("Position", "354")
+  wait(500ms)
+  ruby = charted.recipes[0].level().planet.treasures[0].home
+  expect remarks(tab)[0] == "The drop will hit it"
+  expect color_at(tab, "figures", ruby.x + 4, ruby.y + 4)
+    == TestColor { r: 255, g: 77, b: 94, a: 255 }
+  throw_and_skip(tab)
+  expect remarks(tab)[0] == "Dissolved"
 }

@@ -9,6 +9,7 @@ pub data Remark { text: Text, tone: Tone }
 pub fn about_outlook(outlook: Outlook) -> Remark {
   match outlook {
     :unreached => Remark { text: "Buried", tone: :plain }
+    :cracked => Remark { text: "Only a crack so far", tone: :warning }
     :opened => Remark { text: "Its cave will open", tone: :good }
     :doomed => Remark { text: "The drop will hit it", tone: :bad }
   }

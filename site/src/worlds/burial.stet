@@ -13,6 +13,9 @@ const places_tried = 400
 const trials_allowed = 8
 const least_distance_between_treasures = 30.0
 
+// Nearly every throw crosses the middle, so a treasure there would be hard not to hit.
+const least_distance_from_center = 32.0
+
 // A treasure is left out if no place is found for it.
 pub fn bury(barren: Planet, solution: Throw, kinds: [Kind], seed: u64) -> Planet {
   var planet = copy barren, rng = random.new(seed)
@@ -79,6 +82,7 @@ fn is_clear_of(trail: [Mark], treasure: Treasure) -> Bool {
 
 // A cave needs walls of rock, so that it starts out sealed and dry.
 fn has_space(planet: Planet, treasure: Treasure) -> Bool {
+  if center_of(treasure.home).length() < least_distance_from_center { return false }
   is_crowded = planet.treasures.any(other => {
     (center_of(other.home) - center_of(treasure.home)).length() < least_distance_between_treasures
   })

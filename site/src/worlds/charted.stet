@@ -14,22 +14,22 @@ pub const recipes: List<Recipe> = [
     blurb: "Soft, wet and forgiving. Nick each cave, but don't touch what's inside.",
     hue: 105,
     geology: Geology {
-      seed: 1,
+      seed: 3,
       layers: [iron(13.0), clay(42.0)],
       springs: [spring(0.0, 90.0, 72.0), spring(130.0, 60.0, 73.0), spring(235.0, 60.0, 72.0)],
       lumps: 0.45,
     },
     spin: -0.0004,
     units: 7500,
-    treasures: [:ruby, :ruby],
-    solution: Throw { stand: 14, angle: 45, strength: 50 },
+    treasures: [:ruby, :pearl],
+    solution: Throw { stand: 7, angle: 45, strength: 50 },
   },
   Recipe {
     name: "Dumpling",
     blurb: "Nearly all clay, which drags at the drop. Expect short petals.",
     hue: 70,
     geology: Geology {
-      seed: 2,
+      seed: 16,
       layers: [chalk(24.0), clay(66.0)],
       springs: [spring(60.0, 100.0, 74.0), spring(240.0, 100.0, 74.0)],
       folding: 8.0,
@@ -90,7 +90,7 @@ pub const recipes: List<Recipe> = [
     blurb: "A crown needs a tunnel nine cells wide, so reach it while the drop is still fat.",
     hue: 335,
     geology: Geology {
-      seed: 6,
+      seed: 11,
       layers: [iron(18.0), clay(50.0)],
       springs: [spring(100.0, 70.0, 72.0), spring(280.0, 70.0, 72.0)],
       lumps: 0.5,
@@ -122,7 +122,7 @@ pub const recipes: List<Recipe> = [
     blurb: "Layer upon layer, five treasures, and still only one drop.",
     hue: 130,
     geology: Geology {
-      seed: 8,
+      seed: 10,
       layers: [iron(9.0), clay(22.0), chalk(34.0), iron(38.0), clay(50.0), chalk(62.0), clay(69.0)],
       springs: [spring(45.0, 50.0, 76.0), spring(225.0, 50.0, 57.0)],
       folding: 3.0,
