@@ -106,3 +106,38 @@ main {
 /* The status has room for two lines, so that the dials stay still as it changes. */
 .throwing [role="status"] { display: flex; align-items: center; min-height: 2.6rem; margin-bottom: 0.3rem; font-size: 0.9rem; line-height: 1.3; }
 .throwing .verdict { color: var(--solvent); font: 1.1rem / 1.15 var(--font-heading); }
+
+.bar {
+  display: flex;
+  align-items: center;
+  gap: 0.5rem 1.5rem;
+  min-height: var(--bar-height);
+  padding-inline: 1.25rem;
+}
+
+.bar h1 { flex: 1; margin: 0; font: 1.35rem / 1.1 var(--font-heading); }
+.bar h1 em { color: var(--solvent); }
+.planets { display: flex; align-items: center; gap: 0.5rem; }
+
+.orb {
+  display: grid;
+  width: 2.3rem;
+  height: 2.3rem;
+  padding: 3px;
+  border-radius: 50%;
+  background: conic-gradient(#ffd23c var(--share, 0%), var(--line) 0);
+}
+
+.orb span {
+  display: grid;
+  place-items: center;
+  border: 2px solid #0c0d22;
+  border-radius: 50%;
+  background: radial-gradient(circle at 35% 30%, hsl(var(--hue) 40% 38%), hsl(var(--hue) 45% 18%));
+  color: #fff;
+  font-size: 0.8rem;
+  font-weight: 650;
+}
+
+.orb:hover span { filter: brightness(1.3); }
+.orb[aria-current] { box-shadow: 0 0 0 2px #0c0d22, 0 0 0 4px var(--solvent); }

@@ -1,11 +1,18 @@
+import widgets/tooltips
 import ./views/notebook { Notebook }
+import ./views/planets { Planets }
 import ./views/stage { Stage }
 
 view Page() {
   <div class="game dark">
+    <header class="bar">
+      <h1>"The Drop That " <em>"Dissolves Everything"</em></h1>
+      <Planets/>
+    </header>
     <main>
       <Stage/>
       <Notebook/>
     </main>
+    <tooltips.Tooltips/>
   </div>
 }

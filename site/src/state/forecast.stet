@@ -10,8 +10,7 @@ const most_ticks = 2400
 // A cave is `cracked` if the way out of it is still too narrow for its treasure.
 pub type Outlook = unreached | cracked | opened | doomed
 
-// There's an outlook for each of the planet's treasures.
-pub data Forecast { trail: List<Mark>, outlooks: List<Outlook> }
+pub data Forecast { trail: List<Mark>, outlooks: List<(Treasure, Outlook)> }
 
 // The forecast runs until the drop is down to a fifth of its units.
 pub fn Forecast.new(planet: Planet, throw: Throw) -> Forecast {
@@ -27,7 +26,7 @@ pub fn Forecast.new(planet: Planet, throw: Throw) -> Forecast {
     Ground(spot => if dig.ground.at(spot) == :hollow { :water } else { dig.ground.at(spot) })
   Forecast {
     trail: dig.trail,
-    outlooks: dig.treasures.map(treasure => outlook_for(treasure, flooded)),
+    outlooks: dig.treasures.map(treasure => (treasure, outlook_for(treasure, flooded))),
   }
 }
 

@@ -9,7 +9,7 @@ test "the forecast is the start of what really happens" (throw: Throw) {
   expect dig.trail == forecast.trail
 
   dig.finish()
-  for i, outlook in forecast.outlooks {
+  for i, (_, outlook) in forecast.outlooks {
     if outlook == :doomed { expect dig.treasures[i].fate == :lost }
     if outlook == :cracked { expect dig.treasures[i].fate != :stranded(:sealed) }
     if outlook == :opened {
@@ -24,6 +24,7 @@ test "the forecast of a winning throw opens caves, dooms nothing and stops short
   forecast = Forecast(thirst, solution)
   var dig = Dig(thirst, solution)
   dig.finish()
-  expect forecast.outlooks[0] == :opened and not forecast.outlooks.has(:doomed)
+  expect forecast.outlooks[0].1 == :opened
+    and forecast.outlooks.all(((_, outlook)) => outlook != :doomed)
   expect forecast.trail.size < dig.trail.size * 4 / 5
 }

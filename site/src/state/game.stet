@@ -1,14 +1,21 @@
 // The planet that's being played, the throw, and the dig that it starts.
+import storage
 import ../rules/dig { Mark, Phase }
 import ../rules/flight { Throw }
 import ../worlds/charted
 import ./aim { Dial }
 import ./forecast { Forecast }
 import ./playback { Playback }
+import ./progress { Progress }
 
 const first_throw = Throw { stand: 0, angle: 45, strength: 50 }
 
-pub var level = charted.recipes[0].level()
+pub live progress = storage.slot("progress", Progress {})
+
+// Planets are numbered from 1.
+pub var number = 1
+pub live next_number = @number % charted.recipes.size + 1
+pub live level = charted.recipes[@number - 1].level()
 pub var throw = first_throw
 
 // This is none while the player is aiming.
@@ -19,7 +26,16 @@ pub var ghost: List<Mark> = []
 
 pub live forecast = Forecast(@level.planet, @throw)
 pub live phase: Phase? = @playback?.dig.phase
+pub live recovered = @playback?.dig.recovered_count() else 0
 pub live is_digging = @phase is some(phase) and phase != :over
+
+pub fn visit(planet: Int) {
+  if planet == @number { return }
+  @number = planet
+  @throw = first_throw
+  @playback = none
+  @ghost = []
+}
 
 // A dig that's under way can't be steered. One that's over is cleared away.
 pub fn aim(new_throw: Throw) {
@@ -36,6 +52,7 @@ pub fn go() {
     aim_again()
   } else if edit @playback is some(playback) {
     playback.skip()
+    keep_score()
   } else {
     @playback = Playback(@level.planet, @throw)
   }
@@ -44,6 +61,11 @@ pub fn go() {
 pub fn aim_again() {
   if @playback is some(playback) { @ghost = playback.dig.trail }
   @playback = none
+}
+
+fn keep_score() {
+  (planet, count) = (@number, @recovered)
+  if count > @progress.value.best_on(planet) { @progress.change(it => it.record(planet, count)) }
 }
 
 task play {
@@ -57,5 +79,6 @@ task play {
     seconds = min(now - last_frame, 250.0) / 1000.0
     last_frame = now
     if edit @playback is some(playback) { playback.advance(seconds) }
+    if @phase == :over { keep_score() }
   }
 }

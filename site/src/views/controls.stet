@@ -10,14 +10,9 @@ pub view Controls() {
       // It stays one button throughout, so that it keeps the focus and Space goes on working.
       <button id="go" class="primary" on.click={press_go(event)}>{@go_label}</button>
       if game.is_digging {
-        <button
-          on.click={
-            game.aim_again()
-            Window.focus("go")
-          }
-        >
-          "Stop"
-        </button>
+        <button on.click={stop()}>"Stop"</button>
+      } else if game.recovered > 0 {
+        <button class="next" on.click={visit(game.next_number)}>"Next planet"</button>
       }
     </div>
   </div>
@@ -34,6 +29,16 @@ live go_label = if game.phase is none {
 // The second half of a double click would skip the dig that the first half began.
 fn press_go(event: PointerEvent) {
   if event.click_count <= 1 { game.go() }
+}
+
+fn stop() {
+  game.aim_again()
+  Window.focus("go")
+}
+
+pub fn visit(planet: Int) {
+  game.visit(planet)
+  Window.focus("go")
 }
 
 view Slider(dial: Dial) {

@@ -30,24 +30,24 @@ pub view Notebook() {
   </div>
 }
 
+live remarks: List<(Kind, Remark)> = if game.playback is some(playback) {
+  playback.dig.treasures.map(treasure => (treasure.kind, wording.about_fate(treasure.fate)))
+} else {
+  game.forecast.outlooks.map(
+    ((treasure, outlook)) => (treasure.kind, wording.about_outlook(outlook))
+  )
+}
+
 view Treasures() {
   <ul class="treasures" aria-label="Treasures">
-    for index, treasure in game.level.planet.treasures key index {
-      remark = remark_on(index)
+    for index, (kind, remark) in @remarks key index {
       <li>
-        <Jewel kind={treasure.kind}/>
-        <span class="name">
-          "{treasure.kind.title} " <small>"{grid.width(treasure.kind.reach)} wide"</small>
-        </span>
+        <Jewel kind={kind}/>
+        <span class="name">"{kind.title} " <small>"{grid.width(kind.reach)} wide"</small></span>
         <span class="remark tone-{remark.tone.name}">{remark.text}</span>
       </li>
     }
   </ul>
-}
-
-fn remark_on(index: Int) -> Remark {
-  playback = game.playback else return wording.about_outlook(game.forecast.outlooks[index])
-  wording.about_fate(playback.dig.treasures[index].fate)
 }
 
 view Jewel(kind: Kind) {

@@ -7,6 +7,7 @@ import ../paint/plan
 import ../paint/rock
 import ../rules/dig { Dig }
 import ../rules/drop { reach_for }
+import ../rules/treasure { Treasure }
 import ../state/game
 import ./pointer
 
@@ -23,12 +24,14 @@ pub view Stage() {
   >
     <canvas
       class="rock"
+      key={game.number}
       width={canvas_pixels}
       height={canvas_pixels}
       on.mount={paint_rock(element)}
     ></canvas>
     <canvas
       class="openings"
+      key={game.number}
       width={canvas_pixels}
       height={canvas_pixels}
       on.mount={await follow_ground(element)}
@@ -79,9 +82,9 @@ fn paint_plan(pen: Pen, seconds: F64) {
   plan.track(pen)
   plan.ghost(pen, game.ghost)
   plan.forecast(pen, game.forecast.trail, seconds)
-  for index, treasure in game.level.planet.treasures {
-    figures.treasure(pen, treasure, seconds)
-    plan.outlook(pen, treasure, game.forecast.outlooks[index])
+  for (treasure, outlook) in game.forecast.outlooks {
+    figures.treasure(pen, Treasure { ..treasure, fate: :buried }, seconds)
+    plan.outlook(pen, treasure, outlook)
   }
 
   plan.arrow(pen, game.throw)

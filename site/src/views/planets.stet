@@ -1,0 +1,33 @@
+// The row of planets to choose from, each with the player's best haul.
+import icons { Icon }
+import ../state/game
+import ../worlds/charted
+import ../worlds/recipe { Recipe }
+import ./controls
+
+pub view Planets() {
+  <nav class="planets" aria-label="Planets">
+    for index, recipe in charted.recipes key index { <Orb number={index + 1} recipe={recipe}/> }
+  </nav>
+}
+
+// A ring round the planet fills up with the share of its treasures that have been recovered.
+view Orb(number: Int, recipe: Recipe) {
+  live total = recipe.treasures.size
+  live best = min(game.progress.value.best_on(number), @total)
+  live label = "{recipe.name}, best {@best} of {@total}"
+
+  <button
+    class="orb plain"
+    style.--hue={recipe.hue}
+    style.--share="{100 * @best / @total}%"
+    aria-label={@label}
+    aria-current={if game.number == number { "true" }}
+    data-tip={@label}
+    on.click={controls.visit(number)}
+  >
+    <span>
+      if @best == @total { <Icon name={icons.star}/> } else { "{number}" }
+    </span>
+  </button>
+}

@@ -1,0 +1,45 @@
+import test_tabs { css, wait }
+import ../probes { dials, looks_like, open_game, remarks, set_dials, throw_and_skip }
+import ../rules/flight { Throw }
+
+with test_tabs
+
+test "choosing a planet in the middle of a dig starts afresh there" {
+  tab = open_game()
+  tab.type("Angle", "10")
+  tab.click("Throw the drop")
+  wait(1s)
+  tab.click("Dumpling, best 0 of 3")
+  wait(500ms)
+  expect tab.texts(css("h2")) == ["Dumpling"] and remarks(tab).size == 3
+  expect tab.is_focused("Throw the drop") and dials(tab) == ["0°", "45°", "50%"]
+  expect looks_like(tab, 0, 0) == "chalk" and looks_like(tab, 0, -45) == "clay"
+}
+
+test "the best haul is kept through a worse throw and a reload" {
+  tab = open_game()
+  set_dials(tab, charted.recipes[0].solution)
+  throw_and_skip(tab)
+  set_dials(tab, Throw { stand: 0, angle: 45, strength: 50 })
+  throw_and_skip(tab)
+  tab.reload()
+  expect tab.is_visible("Pebble, best 2 of 2") and tab.is_visible("Dumpling, best 0 of 3")
+}
+
+test "a dig that's watched to its end counts, and leads on to the next planet" {
+  set_time_limit(120s)
+  tab = open_game()
+  tab.click("Throw the drop")
+  expect not tab.is_visible("Next planet")
+  wait(20s)
+  expect tab.is_visible("Pebble, best 1 of 2")
+  tab.click("Next planet")
+  expect tab.texts(css("h2")) == ["Dumpling"]
+}
+
+test "saved progress that can't be read counts as none" {
+  tab = open_game()
+  tab.store(:local, "progress", "[oops")
+  tab.reload()
+  expect tab.is_visible("Pebble, best 0 of 2")
+}
