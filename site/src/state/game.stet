@@ -2,7 +2,7 @@
 import storage
 import ../rules/dig { Mark, Phase }
 import ../rules/flight { Throw }
-import ../worlds/charted
+import ../worlds/atlas { PlanetNumber }
 import ./aim { Dial }
 import ./forecast { Forecast }
 import ./playback { Playback }
@@ -12,10 +12,8 @@ const first_throw = Throw { stand: 0, angle: 45, strength: 50 }
 
 pub live progress = storage.slot("progress", Progress {})
 
-// Planets are numbered from 1.
-pub var number = 1
-pub live next_number = @number % charted.recipes.size + 1
-pub live level = charted.recipes[@number - 1].level()
+pub var number: PlanetNumber = 1
+pub live level = atlas.level(@number)
 pub var throw = first_throw
 
 // This is none while the player is aiming.
@@ -29,7 +27,7 @@ pub live phase: Phase? = @playback?.dig.phase
 pub live recovered = @playback?.dig.recovered_count() else 0
 pub live is_digging = @phase is some(phase) and phase != :over
 
-pub fn visit(planet: Int) {
+pub fn visit(planet: PlanetNumber) {
   if planet == @number { return }
   @number = planet
   @throw = first_throw

@@ -2,6 +2,7 @@
 import icons { Icon }
 import ../state/aim { Dial }
 import ../state/game
+import ../worlds/atlas { PlanetNumber }
 
 pub view Controls() {
   <div class="controls">
@@ -12,7 +13,7 @@ pub view Controls() {
       if game.is_digging {
         <button on.click={stop()}>"Stop"</button>
       } else if game.recovered > 0 {
-        <button class="next" on.click={visit(game.next_number)}>"Next planet"</button>
+        <button class="next" on.click={visit(atlas.after(game.number))}>"Next planet"</button>
       }
     </div>
   </div>
@@ -36,7 +37,7 @@ fn stop() {
   Window.focus("go")
 }
 
-pub fn visit(planet: Int) {
+pub fn visit(planet: PlanetNumber) {
   game.visit(planet)
   Window.focus("go")
 }

@@ -1,6 +1,7 @@
 // The row of planets to choose from, each with the player's best haul.
 import icons { Icon }
 import ../state/game
+import ../worlds/atlas { PlanetNumber }
 import ../worlds/charted
 import ../worlds/recipe { Recipe }
 import ./controls
@@ -8,11 +9,21 @@ import ./controls
 pub view Planets() {
   <nav class="planets" aria-label="Planets">
     for index, recipe in charted.recipes key index { <Orb number={index + 1} recipe={recipe}/> }
+    <button
+      class="orb plain"
+      style.--hue={235}
+      aria-label="An uncharted planet"
+      aria-current={if not atlas.is_charted(game.number) { "true" }}
+      data-tip="An uncharted planet, new each time"
+      on.click={controls.visit(atlas.random_uncharted())}
+    >
+      <span><Icon name={icons.dices}/></span>
+    </button>
   </nav>
 }
 
 // A ring round the planet fills up with the share of its treasures that have been recovered.
-view Orb(number: Int, recipe: Recipe) {
+view Orb(number: PlanetNumber, recipe: Recipe) {
   live total = recipe.treasures.size
   live best = min(game.progress.value.best_on(number), @total)
   live label = "{recipe.name}, best {@best} of {@total}"

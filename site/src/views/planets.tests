@@ -43,3 +43,12 @@ test "saved progress that can't be read counts as none" {
   tab.reload()
   expect tab.is_visible("Pebble, best 0 of 2")
 }
+
+test "the dice give a new planet each time" {
+  tab = open_game()
+  tab.click("An uncharted planet")
+  first = tab.texts(css("hgroup p"))
+  expect first[0].starts_with("Uncharted planet number") and remarks(tab).size >= 2
+  tab.click("An uncharted planet")
+  expect tab.texts(css("hgroup p")) != first
+}
