@@ -22,6 +22,9 @@ pub var playback: Playback? = none
 // The trail of the last drop that was thrown at this planet.
 pub var ghost: List<Mark> = []
 
+// How many of the winning throw's dials the player has asked to be told.
+pub var hints: Size = 0
+
 pub live forecast = Forecast(@level.planet, @throw)
 pub live phase: Phase? = @playback?.dig.phase
 pub live recovered = @playback?.dig.recovered_count() else 0
@@ -33,6 +36,7 @@ pub fn visit(planet: PlanetNumber) {
   @throw = first_throw
   @playback = none
   @ghost = []
+  @hints = 0
 }
 
 // A dig that's under way can't be steered. One that's over is cleared away.
@@ -43,6 +47,12 @@ pub fn aim(new_throw: Throw) {
 }
 
 pub fn turn(dial: Dial, steps: Int) { aim(dial.set(@throw, dial.reading(@throw) + steps)) }
+
+// Tells one more dial, and sets all those that have been told.
+pub fn take_hint() {
+  @hints = min(@hints + 1, Dial.all.size)
+  for dial in Dial.all[..@hints] { aim(dial.set(@throw, dial.reading(@level.recipe.solution))) }
+}
 
 // Does whatever comes next: throws the drop, skips to the end, or clears the dig away.
 pub fn go() {

@@ -10,7 +10,9 @@ pub view Controls() {
     <div class="buttons">
       // It stays one button throughout, so that it keeps the focus and Space goes on working.
       <button id="go" class="primary" on.click={press_go(event)}>{@go_label}</button>
-      if game.is_digging {
+      if game.phase is none {
+        <button on.click={game.take_hint()}><Icon name={icons.lightbulb}/>"Hint"</button>
+      } else if game.is_digging {
         <button on.click={stop()}>"Stop"</button>
       } else if game.recovered > 0 {
         <button class="next" on.click={visit(atlas.after(game.number))}>"Next planet"</button>

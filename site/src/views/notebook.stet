@@ -13,7 +13,7 @@ pub view Notebook() {
   live status = if game.playback is some(playback) {
     wording.about_dig(playback.dig)
   } else {
-    wording.how_to_aim
+    wording.while_aiming(game.level.recipe.solution, game.hints)
   }
 
   <div class="notebook">

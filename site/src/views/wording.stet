@@ -1,6 +1,8 @@
 // What the notebook says about a dig and its treasures.
 import ../rules/dig { Dig }
+import ../rules/flight { Throw }
 import ../rules/treasure { Fate }
+import ../state/aim { Dial }
 import ../state/forecast { Outlook }
 
 pub type Tone = plain | good | warning | bad
@@ -27,7 +29,11 @@ pub fn about_fate(fate: Fate) -> Remark {
   }
 }
 
-pub const how_to_aim = "Drag on the planet to aim, or in the sky to walk round it."
+pub fn while_aiming(solution: Throw, hints: Size) -> Text {
+  if hints == 0 { return "Drag on the planet to aim, or in the sky to walk round it." }
+  told = Dial.all[..hints].map(dial => "{dial.label.lower_ascii()} {dial.reading(solution)}{dial.unit}")
+  "The chemist's notes say: {told.join(", ")}."
+}
 
 pub fn about_dig(dig: Dig) -> Text {
   match dig.phase {
