@@ -141,3 +141,4 @@ main {
 
 .orb:hover span { filter: brightness(1.3); }
 .orb[aria-current] { box-shadow: 0 0 0 2px #0c0d22, 0 0 0 4px var(--solvent); }
+.tools { display: flex; }

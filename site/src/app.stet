@@ -1,6 +1,8 @@
+import widgets/toasts
 import widgets/tooltips
 import ./views/notebook { Notebook }
 import ./views/planets { Planets }
+import ./views/share { ShareButton }
 import ./views/stage { Stage }
 
 view Page() {
@@ -8,11 +10,13 @@ view Page() {
     <header class="bar">
       <h1>"The Drop That " <em>"Dissolves Everything"</em></h1>
       <Planets/>
+      <div class="tools"><ShareButton/></div>
     </header>
     <main>
       <Stage/>
       <Notebook/>
     </main>
+    <toasts.ToastList/>
     <tooltips.Tooltips/>
   </div>
 }

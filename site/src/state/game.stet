@@ -1,10 +1,12 @@
 // The planet that's being played, the throw, and the dig that it starts.
+import router
 import storage
 import ../rules/dig { Mark, Phase }
 import ../rules/flight { Throw }
 import ../worlds/atlas { PlanetNumber }
 import ./aim { Dial }
 import ./forecast { Forecast }
+import ./link
 import ./playback { Playback }
 import ./progress { Progress }
 
@@ -12,9 +14,9 @@ const first_throw = Throw { stand: 0, angle: 45, strength: 50 }
 
 pub live progress = storage.slot("progress", Progress {})
 
-pub var number: PlanetNumber = 1
+pub var number: PlanetNumber = link.read_planet(router.query("planet")) else 1
 pub live level = atlas.level(@number)
-pub var throw = first_throw
+pub var throw = link.read_throw(router.query("throw")) else first_throw
 
 // This is none while the player is aiming.
 pub var playback: Playback? = none
@@ -37,6 +39,7 @@ pub fn visit(planet: PlanetNumber) {
   @playback = none
   @ghost = []
   @hints = 0
+  router.replace("?planet={planet}")
 }
 
 // A dig that's under way can't be steered. One that's over is cleared away.

@@ -30,8 +30,12 @@ pub fn about_fate(fate: Fate) -> Remark {
 }
 
 pub fn while_aiming(solution: Throw, hints: Size) -> Text {
-  if hints == 0 { return "Drag on the planet to aim, or in the sky to walk round it." }
-  told = Dial.all[..hints].map(dial => "{dial.label.lower_ascii()} {dial.reading(solution)}{dial.unit}")
+  if hints == 0 {
+    return "Drag on the planet to aim, or in the sky to walk round it."
+  }
+
+  told =
+    Dial.all[..hints].map(dial => "{dial.label.lower_ascii()} {dial.reading(solution)}{dial.unit}")
   "The chemist's notes say: {told.join(", ")}."
 }
 

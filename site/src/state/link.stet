@@ -1,0 +1,17 @@
+// How a planet and a throw are written in the page's address. Anyone can edit an address, so
+// whatever can't be read is ignored.
+import ../rules/flight { Angle, Stand, Strength, Throw }
+import ../worlds/atlas { PlanetNumber }
+
+pub fn read_planet(text: Str?) -> PlanetNumber? { PlanetNumber.of(try (try text).to_int()) }
+
+pub fn write_throw(throw: Throw) -> Text { "{throw.stand}_{throw.angle}_{throw.strength}" }
+
+pub fn read_throw(text: Str?) -> Throw? {
+  [stand, angle, strength] = (try text).split('_').list() else return none
+  Throw {
+    stand: try Stand.of(try stand.to_int()),
+    angle: try Angle.of(try angle.to_int()),
+    strength: try Strength.of(try strength.to_int()),
+  }
+}

@@ -1,0 +1,11 @@
+test "a throw reads back as it was written" (throw: Throw) {
+  expect read_throw(write_throw(throw)) == throw
+}
+
+test "a throw that's malformed or out of range is ignored" {
+  expect read_throw(each("", "1_2", "1_2_3_4", "360_0_0", "0_81_0", "0_0_-1", "a_b_c")) is none
+}
+
+test "a planet that doesn't exist is ignored" {
+  expect read_planet(each("", "0", "-3", "100000", "99999999999999999999", "two")) is none
+}

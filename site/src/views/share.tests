@@ -1,0 +1,33 @@
+import test_tabs { css }
+import ../probes { dials, open_game, set_dials, throw_and_skip }
+import ../rules/flight { Throw }
+
+with test_tabs
+
+test "a copied link opens the same planet, and its throw digs the same way" {
+  tab = open_game()
+  tab.click("An uncharted planet")
+  set_dials(tab, Throw { stand: 200, angle: -33, strength: 71 })
+  tab.click("Copy a link to this throw")
+  expect tab.is_visible("Copied a link to this throw.")
+  throw_and_skip(tab)
+  notebook = tab.texts(css(".notebook"))
+
+  (_, query) = (tab.copied() else "").cut('?')
+  tab.visit("/?{query else ""}")
+  expect dials(tab) == ["200°", "-33°", "71%"]
+  throw_and_skip(tab)
+  expect tab.texts(css(".notebook")) == notebook
+}
+
+test "a reload stays on the planet that was chosen" {
+  tab = open_game()
+  tab.click("Thirst, best 0 of 3")
+  tab.reload()
+  expect tab.texts(css("h2")) == ["Thirst"]
+}
+
+test "a broken link opens the first planet" {
+  tab = open_game(address: "/?planet=0&throw=999_x")
+  expect tab.texts(css("h2")) == ["Pebble"] and dials(tab) == ["0°", "45°", "50%"]
+}
