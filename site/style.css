@@ -120,7 +120,8 @@ main {
 .planets { display: flex; align-items: center; gap: 0.5rem; }
 
 .orb {
-  display: grid;
+  display: block;
+  flex: none;
   width: 2.3rem;
   height: 2.3rem;
   padding: 3px;
@@ -130,6 +131,8 @@ main {
 
 .orb span {
   display: grid;
+  width: 100%;
+  height: 100%;
   place-items: center;
   border: 2px solid #0c0d22;
   border-radius: 50%;
@@ -142,3 +145,10 @@ main {
 .orb:hover span { filter: brightness(1.3); }
 .orb[aria-current] { box-shadow: 0 0 0 2px #0c0d22, 0 0 0 4px var(--solvent); }
 .tools { display: flex; }
+
+.help { width: min(44rem, 100vw - 2rem); max-width: none; border: 1px solid var(--line); background: #13152e; }
+.help header { display: flex; align-items: center; justify-content: space-between; }
+.help li + li { margin-top: 0.4rem; }
+.help strong { color: var(--solvent); }
+.help h3 { margin-top: 1rem; }
+.help .shortcuts { display: block; columns: 2; column-gap: 2rem; }

@@ -53,6 +53,7 @@ pub fn turn(dial: Dial, steps: Int) { aim(dial.set(@throw, dial.reading(@throw) 
 
 // Tells one more dial, and sets all those that have been told.
 pub fn take_hint() {
+  if @is_digging { return }
   @hints = min(@hints + 1, Dial.all.size)
   for dial in Dial.all[..@hints] { aim(dial.set(@throw, dial.reading(@level.recipe.solution))) }
 }

@@ -1,0 +1,57 @@
+// The story, the rules and the keys, in a dialog.
+import icons { Icon }
+import widgets/dialog
+import widgets/shortcuts
+import ./keys
+
+pub view HelpButton() {
+  var is_open = false
+
+  <button
+    class="ghost icon"
+    aria-label="How to play"
+    data-tip="How to play"
+    on.click={@is_open = true}
+  >
+    <Icon name={icons.circle_question_mark}/>
+  </button>
+  if @is_open {
+    <dialog.Dialog class="help" aria-label="How to play" on.close={@is_open = false}>
+      <header>
+        <h2>"How to play"</h2>
+        <button class="ghost icon" aria-label="Close" on.click={@is_open = false}>
+          <Icon name={icons.x}/>
+        </button>
+      </header>
+      <p>
+        "A chemist has made a liquid that no bottle can hold, so she has taken up mining. You have one drop to bring up as much treasure as you can, and you may start over as often as you like."
+      </p>
+      <Rules/>
+      <div class="wide-only">
+        <h3>"Keys"</h3>
+        <shortcuts.Sheet commands={keys.commands}/>
+      </div>
+    </dialog.Dialog>
+  }
+}
+
+view Rules() {
+  <ol>
+    <li>
+      <strong>"Aim. "</strong>
+      "Drag on the planet to aim, and in the sky to walk. The dots show most of the drop's path, but not its end."
+    </li>
+    <li>
+      <strong>"Mind the cost. "</strong>
+      "Each cell that dissolves costs the drop whole units, so it shrinks, and at zero it vanishes. Chalk is cheapest and slows it least, and iron is dearest and slows it most."
+    </li>
+    <li>
+      <strong>"Nick the caves. "</strong>
+      "A treasure that the drop touches is lost. A green ring means that a cave will open, an amber one that it will only crack, and a red cross that its treasure will be hit."
+    </li>
+    <li>
+      <strong>"Strike water. "</strong>
+      "Cut into a blue spring, and it floods your tunnels. When the water settles, each treasure floats up if a flooded passage that's wide enough joins it to the surface."
+    </li>
+  </ol>
+}

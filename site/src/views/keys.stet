@@ -1,0 +1,39 @@
+// Playing by keyboard.
+import browser
+import widgets/shortcuts { Command, Listener }
+import ../state/aim { Dial }
+import ../state/game
+
+pub type Move = turn(Dial, Int) | go | hint | stop
+
+pub const commands: List<Command<Move>> = [
+  Command { id: :go, label: "Throw, skip, or aim again", keys: "space" },
+  Command { id: :stop, label: "Stop the dig", keys: "escape" },
+  Command { id: :turn(:stand, -1), label: "Walk counterclockwise", keys: "left" },
+  Command { id: :turn(:stand, 1), label: "Walk clockwise", keys: "right" },
+  Command { id: :turn(:angle, -1), label: "Aim counterclockwise", keys: "a" },
+  Command { id: :turn(:angle, 1), label: "Aim clockwise", keys: "d" },
+  Command { id: :turn(:strength, 1), label: "Throw harder", keys: "w" },
+  Command { id: :turn(:strength, -1), label: "Throw more gently", keys: "s" },
+  Command { id: :hint, label: "Take a hint", keys: "h" },
+]
+
+var listener = Listener()
+
+pub fn press(event: KeyEvent) {
+  if is_for_focused_control(event) { return }
+  move = @listener.press(event, commands) else return
+  match move {
+    :turn(dial, steps) => game.turn(dial, steps)
+    _ if event.repeat => {}
+    :go => game.go()
+    :hint => game.take_hint()
+    :stop => game.aim_again()
+  }
+}
+
+// A button keeps Space, and a slider keeps the arrows.
+fn is_for_focused_control(event: KeyEvent) -> Bool {
+  tag = document.active_element?.tag_name else ""
+  (tag == "BUTTON" and event.key == " ") or (tag == "INPUT" and event.key.starts_with("Arrow"))
+}
