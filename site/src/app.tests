@@ -1,7 +1,7 @@
-import test_tabs { BrowserTab, wait }
-import ./probes { color_at, looks_like, open_game }
+import test_tabs { BrowserTab, TestColor, wait }
+import ./probes { color_at, looks_like, open_game, throw_and_skip }
 import ./rules/dig { Dig }
-import ./rules/flight { Throw }
+import ./rules/flight { Throw, bearing, nearest_spot }
 import ./rules/grid { Disc, Spot }
 import ./rules/ground { Ground }
 import ./worlds/charted
@@ -49,4 +49,26 @@ test "the drop is drawn in the chemist's hand until it's thrown, and then it dig
   tab.click("Throw the drop")
   wait(1s)
   expect color_at(tab, "figures", 0, -93).a == 0 and looks_like(tab, 7, -80) == "water"
+}
+
+fn is_ruby_red(color: TestColor) -> Bool {
+  color.a == 255 and color.r > 180 and color.g < 170 and color.b < 190
+}
+
+test "a recovered treasure leaves its cave for the sky, and a lost one leaves a cross" {
+  [ruby, pearl] = charted.recipes[0].level().planet.treasures else panic("Pebble has two treasures")
+  tab = open_game()
+  expect is_ruby_red(color_at(tab, "figures", ruby.home.x, ruby.home.y))
+  expect color_at(tab, "figures", pearl.home.x, pearl.home.y).g > 230
+
+  throw_and_skip(tab)
+  wait(2s)
+  expect not is_ruby_red(color_at(tab, "figures", ruby.home.x, ruby.home.y))
+  expect color_at(tab, "figures", pearl.home.x, pearl.home.y)
+    == TestColor { r: 255, g: 107, b: 122, a: 255 }
+
+  // The tunnel's mouth is just clockwise of the chemist, who's at the top.
+  expect List
+    .filled_by(8, step => nearest_spot(bearing(F64(6 + step)) * 97.0))
+    .any(spot => { is_ruby_red(color_at(tab, "figures", spot.x, spot.y)) })
 }

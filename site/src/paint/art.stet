@@ -46,7 +46,7 @@ pub table glow_hue(kind: Kind) -> Int {
 
 // She faces right, with her feet at the origin. Her flask has lost its bottom.
 pub const chemist: List<Shape> = [
-  shape("#4a3f7a", "M-7 0V-15H-2V0Z M2 0V-15H7V0Z"),
+  shape("#8f7fe0", "M-7 0V-15H-2V0Z M2 0V-15H7V0Z"),
   shape("#f2803a", "M-8 1V-4H-1L1 1Z M1 1V-4H8L11 1Z"),
   shape("#f7f7fb", "M-7-41H7L12-13H-12Z M3-41L27-54L29-49L6-33Z"),
   shape("#cfd2e6", "M2-40H3.4L4.4-13H3Z M-7-40L-13-24L-9-23L-4-36Z"),

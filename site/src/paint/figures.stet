@@ -1,7 +1,6 @@
 // Paints the chemist, her drop and the treasures.
 import browser
 import vectors { vec2 }
-import ../rules/dig { Mark }
 import ../rules/flight { Throw, Vector, center_of, planet_radius }
 import ../rules/grid { Reach }
 import ../rules/treasure { Kind, Treasure }
@@ -34,26 +33,8 @@ pub fn drop(pen: Pen, position: Vector, reach: Reach, seconds: F64) {
   fill_circle(pen, position - vec2(0.33, 0.38) * radius, radius * 0.24, "#fbffe9")
 }
 
-// The tunnel just behind the drop is still wet with it, and glows.
-pub fn wake(pen: Pen, trail: [Mark]) {
-  for age in 0..110 by 3 {
-    mark = trail.get(trail.size - 1 - age) else break
-    fill_circle(
-      pen,
-      mark.position,
-      radius_of(mark.reach) * (1.0 - F64(age) / 130.0),
-      "rgb(160 245 70 / 0.13)",
-    )
-  }
-}
-
-pub fn treasure(pen: Pen, treasure: Treasure, seconds: F64) {
-  if treasure.fate == :lost { return }
-  jewel(pen, treasure.kind, position_of(treasure), seconds)
-}
-
 // A route turns only at right angles, so a rising treasure is drawn at the mean of nearby steps.
-fn position_of(treasure: Treasure) -> Vector {
+pub fn position_of(treasure: Treasure) -> Vector {
   :rising(route, step) = treasure.fate else return center_of(treasure.spot())
   spread = min(3, min(step, route.size - 1 - step))
   var sum = vec2(0.0, 0.0)
@@ -61,8 +42,8 @@ fn position_of(treasure: Treasure) -> Vector {
   sum / F64(2 * spread + 1)
 }
 
-fn jewel(pen: Pen, kind: Kind, position: Vector, seconds: F64) {
-  radius = radius_of(kind.reach)
+pub fn jewel(pen: Pen, kind: Kind, position: Vector, seconds: F64, zoom: F64 = 1.0) {
+  radius = radius_of(kind.reach) * zoom
   hue = art.glow_hue(kind)
   fill_glow(pen, position, radius + 4.5 + 0.7 * (seconds * 2.0 + F64(hue)).sin(), [
     (0.2, "hsl({hue} 100% 75% / 0.55)"),

@@ -5,9 +5,12 @@ import vectors { vec2 }
 import ../rules/flight { center_of, planet_radius }
 import ../rules/grid { Spot }
 import ../rules/ground { Cell, Ground }
-import ./pen { Pen, fill_circle, radial, scatter, trace_circle, wipe }
+import ./pen { Pen, radial, scatter, trace_circle, wipe }
 
 const center = vec2(0.0, 0.0)
+
+// A cell at the surface is painted larger, to cover the turf, so that a tunnel's mouth looks open.
+const mouth_radius = 1.5
 
 // Brings the canvas from showing one ground to showing another.
 pub fn repaint(pen: Pen, shown: Ground, ground: Ground) {
@@ -32,9 +35,11 @@ fn paint_cells(pen: Pen, ground: Ground, spots: [Spot]) {
 
   pen.fill_style = "#1b1424"
   stamp(pen, hollows, 0.85)
+  stamp(pen, hollows.filter(spot => ground.is_at_surface(spot)), mouth_radius)
   pen.fill_style =
     radial(pen, center, planet_radius, [(0.0, "#1450b4"), (0.6, "#1c86d8"), (1.0, "#3cc0ee")])
   stamp(pen, flooded, 0.9)
+  stamp(pen, flooded.filter(spot => ground.is_at_surface(spot)), mouth_radius)
 
   // The scorched edge goes underneath, so that it never crosses an older tunnel.
   pen.global_composite_operation = :destination_over

@@ -29,6 +29,14 @@ pub fn trace_circle(pen: Pen, center: Vector, radius: F64) {
   pen.arc(center.x, center.y, radius, 0, tau)
 }
 
+pub fn trace_cross(pen: Pen, center: Vector, radius: F64) {
+  arm = 0.7 * radius
+  pen.move_to(center.x - arm, center.y - arm)
+  pen.line_to(center.x + arm, center.y + arm)
+  pen.move_to(center.x - arm, center.y + arm)
+  pen.line_to(center.x + arm, center.y - arm)
+}
+
 pub fn fill_circle(pen: Pen, center: Vector, radius: F64, color: Str) {
   pen.fill_style = color
   pen.begin_path()

@@ -1,13 +1,12 @@
 // Paints what the player aims by.
 import browser
-import vectors { vec2 }
 import ../rules/dig { Mark }
 import ../rules/flight { Throw, center_of }
 import ../rules/treasure { Treasure }
 import ../state/aim
 import ../state/forecast { Outlook }
 import ./figures { radius_of }
-import ./pen { Pen, fill_circle, trace_circle }
+import ./pen { Pen, fill_circle, trace_circle, trace_cross }
 
 const ticks_per_piece = 30
 
@@ -45,7 +44,7 @@ pub fn ghost(pen: Pen, trail: [Mark]) {
   stroke_trail(pen, trail)
 }
 
-fn stroke_trail(pen: Pen, trail: [Mark]) {
+pub fn stroke_trail(pen: Pen, trail: [Mark]) {
   last = trail.last() else return
   pen.begin_path()
   for tick in 0..trail.size by 3 { pen.line_to(trail[tick].position.x, trail[tick].position.y) }
@@ -68,13 +67,7 @@ pub fn outlook(pen: Pen, treasure: Treasure, outlook: Outlook) {
   pen.line_width = 1.2
   pen.begin_path()
   trace_circle(pen, center, radius)
-  if outlook == :doomed {
-    for arm in [vec2(0.7, 0.7) * radius, vec2(0.7, -0.7) * radius] {
-      pen.move_to(center.x - arm.x, center.y - arm.y)
-      pen.line_to(center.x + arm.x, center.y + arm.y)
-    }
-  }
-
+  if outlook == :doomed { trace_cross(pen, center, radius) }
   pen.stroke()
 }
 

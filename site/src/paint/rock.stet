@@ -26,9 +26,9 @@ pub fn paint(pen: Pen, ground: Ground, hue: Int) {
 
 fn paint_air(pen: Pen, hue: Int) {
   fill_glow(pen, center, planet_radius + 25.0, [
-    (0.76, "hsl({hue + 60} 80% 62% / 0.5)"),
-    (0.85, "hsl({hue + 80} 75% 55% / 0.17)"),
-    (1.0, "hsl({hue + 100} 70% 50% / 0)"),
+    (0.76, "hsl({hue} 70% 72% / 0.45)"),
+    (0.85, "hsl(215 85% 62% / 0.2)"),
+    (1.0, "hsl(240 70% 55% / 0)"),
   ])
 }
 

@@ -35,6 +35,9 @@ pub fn bearing(degrees: F64) -> Vector {
 
 pub fn degrees_of(vector: Vector) -> F64 { vector.x.atan2(-vector.y).to_degrees() }
 
+// The shorter turn from one bearing to another, from -180 to 180 degrees.
+pub fn turn_between(from: F64, to: F64) -> F64 { (to - from + 180.0).floor_mod(360.0) - 180.0 }
+
 pub fn nearest_spot(position: Vector) -> Spot {
   Spot { x: position.x.round().to_int_clamped(), y: position.y.round().to_int_clamped() }
 }

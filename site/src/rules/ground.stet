@@ -52,6 +52,10 @@ fn cell_at(cells: Cells, spot: Spot) -> Cell {
 
 pub fn Ground.at(self, spot: Spot) -> Cell { cell_at(@cells, spot) }
 
+pub fn Ground.is_at_surface(self, spot: Spot) -> Bool {
+  spot.neighbors().any(other => @at(other) == :sky)
+}
+
 pub fn Ground.count(self, kind: Cell) -> Size { @cells.count(cell => cell == kind) }
 
 pub fn Ground.differences_from(self, other: Ground) -> List<Spot> {

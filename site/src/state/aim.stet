@@ -1,5 +1,5 @@
 // Turns drags and key presses into changes to a throw.
-import ../rules/flight { Throw, Vector, degrees_of, planet_radius }
+import ../rules/flight { Throw, Vector, degrees_of, planet_radius, turn_between }
 
 // The arrow is this many cells long at no strength, and grows by a share of a cell for each step.
 const shortest_arrow = 12.0
@@ -72,8 +72,5 @@ fn nearest(stand: Int, angle: Int, strength: Int) -> Throw {
     strength: strength.clamp(Dial.strength.least, Dial.strength.most),
   }
 }
-
-// The shorter turn from one bearing to another, from -180 to 180 degrees.
-fn turn_between(from: F64, to: F64) -> F64 { (to - from + 180.0).floor_mod(360.0) - 180.0 }
 
 fn whole(number: F64) -> Int { number.round().to_int_clamped() }

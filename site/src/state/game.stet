@@ -7,7 +7,7 @@ import ../worlds/atlas { PlanetNumber }
 import ./aim { Dial }
 import ./forecast { Forecast }
 import ./link
-import ./playback { Playback }
+import ./playback { Cue, Playback }
 import ./progress { Progress }
 
 const first_throw = Throw { stand: 0, angle: 45, strength: 50 }
@@ -63,8 +63,7 @@ pub fn go() {
   if @phase == :over {
     aim_again()
   } else if edit @playback is some(playback) {
-    playback.skip()
-    keep_score()
+    react_to(playback.skip())
   } else {
     @playback = Playback(@level.planet, @throw)
   }
@@ -75,13 +74,17 @@ pub fn aim_again() {
   @playback = none
 }
 
+fn react_to(cues: [Cue]) {
+  if cues.has(:over) { keep_score() }
+}
+
 fn keep_score() {
   (planet, count) = (@number, @recovered)
   if count > @progress.value.best_on(planet) { @progress.change(it => it.record(planet, count)) }
 }
 
 task play {
-  run while @is_digging
+  run while @playback?.is_still() == false
 
   var last_frame = await Window.next_frame()
   loop {
@@ -90,7 +93,6 @@ task play {
     // A hidden tab gets no frames, so a long gap counts as a short one.
     seconds = min(now - last_frame, 250.0) / 1000.0
     last_frame = now
-    if edit @playback is some(playback) { playback.advance(seconds) }
-    if @phase == :over { keep_score() }
+    if edit @playback is some(playback) { react_to(playback.advance(seconds)) }
   }
 }

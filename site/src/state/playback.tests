@@ -6,7 +6,7 @@ fn whirligig() -> Planet { charted.recipes[4].level().planet }
 fn seconds_to_play(throw: Throw, frame_rate: Int) -> Int {
   var playback = Playback(whirligig(), throw), frames = 0
   while playback.dig.phase != :over {
-    playback.advance(1.0 / F64(frame_rate))
+    _ = playback.advance(1.0 / F64(frame_rate))
     frames += 1
   }
 
@@ -21,4 +21,12 @@ test "a dig takes as long on a slow screen as on a fast one" {
 test "no throw keeps the player waiting for long" (throw: Throw) {
   set_time_limit(120s)
   expect seconds_to_play(throw, 20) < 45
+}
+
+test "each cue is given once, in the order that it happens" {
+  planet = charted.recipes[0].level().planet
+  var playback = Playback(planet, Throw { stand: 0, angle: 45, strength: 50 }), cues = List<Cue>()
+  while not playback.is_still() { cues.extend(playback.advance(0.01)) }
+  expect cues == [Cue.lost(1), :drop_gone, :recovered(0), :over]
+  expect playback.skip().is_empty()
 }

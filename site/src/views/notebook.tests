@@ -67,7 +67,10 @@ test "a treasure that's forecast to be hit is crossed out, and is dissolved" {
   wait(500ms)
   ruby = charted.recipes[0].level().planet.treasures[0].home
   expect remarks(tab)[0] == "The drop will hit it"
-  expect color_at(tab, "figures", ruby.x + 4, ruby.y + 4)
+
+  // The ruby's glow tints the inner part of the cross, so its color is read at the tip.
+  expect color_at(tab, "figures", ruby.x + 4, ruby.y + 4).a == 255
+  expect color_at(tab, "figures", ruby.x + 6, ruby.y + 6)
     == TestColor { r: 255, g: 77, b: 94, a: 255 }
   throw_and_skip(tab)
   expect remarks(tab)[0] == "Dissolved"

@@ -1,13 +1,9 @@
 // The picture of the planet, which is three canvases laid over each other.
 import browser
-import ../paint/figures
 import ../paint/openings
-import ../paint/pen { Pen, canvas_pixels, pen_for, wipe }
-import ../paint/plan
+import ../paint/pen { canvas_pixels, pen_for, wipe }
 import ../paint/rock
-import ../rules/dig { Dig }
-import ../rules/drop { reach_for }
-import ../rules/treasure { Treasure }
+import ../paint/scene
 import ../state/game
 import ./pointer
 
@@ -67,34 +63,18 @@ fn follow_ground(canvas: HTMLCanvasElement) {
 fn animate(canvas: HTMLCanvasElement) {
   pen = pen_for(canvas) else return
   loop {
-    seconds = (await Window.next_frame()) / 1000.0
-    wipe(pen)
-    figures.chemist(pen, game.throw)
-    if game.playback is some(playback) {
-      paint_dig(pen, playback.dig, seconds)
+    now = await Window.next_frame()
+    seconds = if Window.matches_media("(prefers-reduced-motion: reduce)") {
+      0.0
     } else {
-      paint_plan(pen, seconds)
+      now / 1000.0
     }
-  }
-}
 
-fn paint_plan(pen: Pen, seconds: F64) {
-  plan.track(pen)
-  plan.ghost(pen, game.ghost)
-  plan.forecast(pen, game.forecast.trail, seconds)
-  for (treasure, outlook) in game.forecast.outlooks {
-    figures.treasure(pen, Treasure { ..treasure, fate: :buried }, seconds)
-    plan.outlook(pen, treasure, outlook)
-  }
-
-  plan.arrow(pen, game.throw)
-  figures.drop(pen, game.throw.hand(), reach_for(game.level.planet.units), seconds)
-}
-
-fn paint_dig(pen: Pen, dig: Dig, seconds: F64) {
-  for treasure in dig.treasures { figures.treasure(pen, treasure, seconds) }
-  if dig.phase == :falling {
-    figures.wake(pen, dig.trail)
-    figures.drop(pen, dig.flight.position, dig.drop.disc().reach, seconds)
+    wipe(pen)
+    if game.playback is some(playback) {
+      scene.digging(pen, playback, game.throw, seconds)
+    } else {
+      scene.aiming(pen, game.level.planet, game.throw, game.forecast, game.ghost, seconds)
+    }
   }
 }

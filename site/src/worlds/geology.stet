@@ -1,6 +1,6 @@
 // Lays down a planet's rock and groundwater from a short description.
 import extra/perlin
-import ../rules/flight { Vector, center_of, degrees_of, planet_radius }
+import ../rules/flight { Vector, center_of, degrees_of, planet_radius, turn_between }
 import ../rules/ground { Cell, Ground }
 
 // A ball of one rock around the center.
@@ -43,7 +43,7 @@ fn Geology.noise(self, channel: u64, scale: F64, point: Vector) -> F64 {
 }
 
 fn Spring.holds(self, bearing: F64, radius: F64) -> Bool {
-  along = ((bearing - @bearing + 180.0).floor_mod(360.0) - 180.0) / (@span / 2.0)
+  along = turn_between(@bearing, bearing) / (@span / 2.0)
   across = (radius - @radius) / spring_half_thickness
   along * along + across * across < 1.0
 }

@@ -1,0 +1,96 @@
+// Puts together everything that moves, for one frame. `seconds` drives what's only decoration.
+import browser
+import ../rules/drop { reach_for }
+import ../rules/dig { Mark, Planet }
+import ../rules/flight {
+  Throw, Vector, bearing, center_of, degrees_of, planet_radius, turn_between,
+}
+import ../rules/treasure { Treasure }
+import ../state/forecast { Forecast }
+import ../state/playback { Playback }
+import ./art
+import ./effects
+import ./figures
+import ./pen { Pen, trace_cross }
+import ./plan
+
+const solvent_hue = 88
+
+pub fn aiming(
+  pen: Pen,
+  planet: Planet,
+  throw: Throw,
+  forecast: Forecast,
+  ghost: [Mark],
+  seconds: F64,
+) {
+  effects.glints(pen, planet.ground, seconds)
+  plan.track(pen)
+  plan.ghost(pen, ghost)
+  plan.forecast(pen, forecast.trail, seconds)
+  for (treasure, outlook) in forecast.outlooks {
+    plan.outlook(pen, treasure, outlook)
+    figures.jewel(pen, treasure.kind, center_of(treasure.home), seconds)
+  }
+
+  plan.arrow(pen, throw)
+  figures.drop(pen, throw.hand(), reach_for(planet.units), seconds)
+  figures.chemist(pen, throw)
+}
+
+pub fn digging(pen: Pen, playback: Playback, throw: Throw, seconds: F64) {
+  dig = playback.dig
+  effects.glints(pen, dig.ground, seconds)
+  effects.fountains(pen, dig.ground, seconds)
+  figures.chemist(pen, throw)
+  if playback.age_of(:drop_gone) is some(age) {
+    rosette(pen, dig.trail, age)
+    effects.burst(pen, dig.flight.position, age * 1.5, solvent_hue)
+  } else {
+    effects.wake(pen, dig.trail)
+    effects.fizz(pen, dig)
+    figures.drop(pen, dig.flight.position, dig.drop.disc().reach, seconds)
+  }
+
+  for index, treasure in dig.treasures {
+    if playback.age_of(:lost(index)) is some(age) {
+      remains(pen, treasure, age)
+    } else if playback.age_of(:recovered(index)) is some(age) {
+      trophy(pen, treasure, perch(treasure, index, throw), age, seconds)
+    } else {
+      figures.jewel(pen, treasure.kind, figures.position_of(treasure), seconds)
+    }
+  }
+}
+
+// The drop's whole path fades in as a fine line once it has gone.
+fn rosette(pen: Pen, trail: [Mark], age: F64) {
+  pen.stroke_style = "rgb(225 250 255 / {0.55 * min(age, 1.0)})"
+  pen.line_width = 0.35
+  plan.stroke_trail(pen, trail)
+}
+
+fn remains(pen: Pen, treasure: Treasure, age: F64) {
+  pen.stroke_style = "#ff6b7a"
+  pen.line_width = 0.7
+  pen.begin_path()
+  trace_cross(pen, center_of(treasure.home), 2.5)
+  pen.stroke()
+  effects.burst(pen, center_of(treasure.home), age, art.glow_hue(treasure.kind))
+}
+
+// A recovered treasure leaps from the water to its perch, and bobs there.
+fn trophy(pen: Pen, treasure: Treasure, perch: Vector, age: F64, seconds: F64) {
+  exit = center_of(treasure.spot())
+  leap = 1.0 - (1.0 - min(age, 1.0)).powi(3)
+  position = exit.mix(perch * (1.0 + 0.008 * (seconds * 2.0 + perch.x).sin()), leap)
+  effects.burst(pen, exit, age, art.glow_hue(treasure.kind))
+  figures.jewel(pen, treasure.kind, position, seconds, zoom: 1.0 + 0.4 * leap)
+}
+
+// Treasures often come out of one hole, so they line up from it, going away from the chemist.
+fn perch(treasure: Treasure, index: Int, throw: Throw) -> Vector {
+  exit = degrees_of(center_of(treasure.spot()))
+  away = if turn_between(F64(throw.stand), exit) < 0.0 { -1.0 } else { 1.0 }
+  bearing(exit + away * (5.0 + 7.0 * F64(index))) * (planet_radius + 13.0)
+}
