@@ -28,6 +28,7 @@ pub var ghost: List<Mark> = []
 pub var hints: Size = 0
 
 pub live forecast = Forecast(@level.planet, @throw)
+pub live ground = @playback?.dig.ground else @level.planet.ground
 pub live phase: Phase? = @playback?.dig.phase
 pub live recovered = @playback?.dig.recovered_count() else 0
 pub live is_digging = @phase is some(phase) and phase != :over

@@ -4,6 +4,7 @@ import ../paint/openings
 import ../paint/pen { canvas_pixels, pen_for, wipe }
 import ../paint/rock
 import ../paint/scene
+import ../paint/scenery
 import ../state/game
 import ./pointer
 
@@ -50,10 +51,9 @@ fn follow_ground(canvas: HTMLCanvasElement) {
   pen = pen_for(canvas) else return
   var shown = openings.solid()
   loop {
-    ground = game.playback?.dig.ground else game.level.planet.ground
-    if ground != shown {
-      openings.repaint(pen, shown, ground)
-      shown = ground
+    if game.ground != shown {
+      openings.repaint(pen, shown, game.ground)
+      shown = game.ground
     }
 
     _ = await Window.next_frame()
@@ -71,6 +71,8 @@ fn animate(canvas: HTMLCanvasElement) {
     }
 
     wipe(pen)
+    scenery.clouds(pen, game.level.planet.spin, seconds)
+    scenery.trees(pen, game.ground, game.level.recipe.hue)
     if game.playback is some(playback) {
       scene.digging(pen, playback, game.throw, seconds)
     } else {
