@@ -1,5 +1,7 @@
+import icons { Icon }
 import widgets/toasts
 import widgets/tooltips
+import ./state/sound
 import ./views/help { HelpButton }
 import ./views/keys
 import ./views/notebook { Notebook }
@@ -12,7 +14,7 @@ view Page() {
     <header class="bar">
       <h1>"The Drop That " <em>"Dissolves Everything"</em></h1>
       <Planets/>
-      <div class="tools"><ShareButton/><HelpButton/></div>
+      <div class="tools"><MuteButton/><ShareButton/><HelpButton/></div>
     </header>
     <main>
       <Stage/>
@@ -21,4 +23,12 @@ view Page() {
     <toasts.ToastList/>
     <tooltips.Tooltips/>
   </div>
+}
+
+view MuteButton() {
+  live label = if sound.is_muted.value { "Turn the sound on" } else { "Turn the sound off" }
+
+  <button class="ghost icon" aria-label={@label} data-tip={@label} on.click={sound.toggle()}>
+    <Icon name={if sound.is_muted.value { icons.volume_x } else { icons.volume_2 }}/>
+  </button>
 }

@@ -72,3 +72,10 @@ test "a recovered treasure leaves its cave for the sky, and a lost one leaves a 
     .filled_by(8, step => nearest_spot(bearing(F64(6 + step)) * 97.0))
     .any(spot => { is_ruby_red(color_at(tab, "figures", spot.x, spot.y)) })
 }
+
+test "the sound stays off after a reload" {
+  tab = open_game()
+  tab.click("Turn the sound off")
+  tab.reload()
+  expect tab.is_visible("Turn the sound on")
+}

@@ -11,6 +11,8 @@ pub table Cell | cost: Size | drag: Size {
   iron         | 5          | 6
 }
 
+pub const rocks: List<Cell> = [:chalk, :clay, :iron]
+
 pub fn Cell.is_rock(self) -> Bool { self is :chalk | :clay | :iron }
 
 // The grid runs this many cells each way from the center. Everything beyond it is sky.

@@ -2,13 +2,16 @@
 import router
 import storage
 import ../rules/dig { Mark, Phase }
+import ../rules/drop { Tally }
 import ../rules/flight { Throw }
+import ../rules/ground { rocks }
 import ../worlds/atlas { PlanetNumber }
 import ./aim { Dial }
 import ./forecast { Forecast }
 import ./link
 import ./playback { Cue, Playback }
 import ./progress { Progress }
+import ./sound
 
 const first_throw = Throw { stand: 0, angle: 45, strength: 50 }
 
@@ -67,6 +70,7 @@ pub fn go() {
     react_to(playback.skip())
   } else {
     @playback = Playback(@level.planet, @throw)
+    sound.whoosh()
   }
 }
 
@@ -76,6 +80,7 @@ pub fn aim_again() {
 }
 
 fn react_to(cues: [Cue]) {
+  for cue in cues { sound.play(cue) }
   if cues.has(:over) { keep_score() }
 }
 
@@ -95,5 +100,18 @@ task play {
     seconds = min(now - last_frame, 250.0) / 1000.0
     last_frame = now
     if edit @playback is some(playback) { react_to(playback.advance(seconds)) }
+  }
+}
+
+// The drop bubbles with the sound of whichever rock it has lately eaten most of.
+task bubble {
+  run while @phase == :falling
+
+  var before = Tally {}
+  loop {
+    await sleep(70ms)
+    now = @playback?.dig.drop.dissolved else return
+    if now != before and rocks.max_by(rock => now.of(rock) - before.of(rock)) is some(rock) { sound.bubble(rock) }
+    before = now
   }
 }

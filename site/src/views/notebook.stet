@@ -3,7 +3,7 @@ import ../paint/art
 import ../rules/drop { Drop }
 import ../rules/flight { nearest_spot }
 import ../rules/grid
-import ../rules/ground { Cell }
+import ../rules/ground { rocks }
 import ../rules/treasure { Kind }
 import ../state/game
 import ./controls { Controls }
@@ -55,8 +55,6 @@ view Jewel(kind: Kind) {
     for index, shape in art.treasure(kind) key index { <path d={shape.path} fill={shape.color}/> }
   </svg>
 }
-
-const rocks: List<Cell> = [:chalk, :clay, :iron]
 
 // Where the drop's units have gone, as a bar and in figures.
 view Ledger() {
