@@ -152,3 +152,29 @@ main {
 .help strong { color: var(--solvent); }
 .help h3 { margin-top: 1rem; }
 .help .shortcuts { display: block; columns: 2; column-gap: 2rem; }
+
+/* On a small screen, the dials come first, so that they're beside the planet. */
+@media (max-width: 56rem) {
+  .bar { gap: 0.25rem 0.5rem; padding: 0.5rem 0.75rem 0; }
+  .bar h1 { font-size: 1.05rem; }
+  .orb { width: 2.1rem; height: 2.1rem; }
+  .ledger dl { font-size: 0.75rem; }
+  .notebook > .throwing { order: -2; padding-top: 0.4rem; border-top: 0; }
+  .notebook > .treasures { order: -1; }
+  .notebook > hgroup { border-top: 1px solid var(--line); }
+}
+
+@media (max-width: 56rem) and (orientation: portrait) {
+  .bar { flex-wrap: wrap; }
+  .planets { order: 1; justify-content: space-between; gap: 0; width: 100%; }
+  main { grid-template-columns: minmax(0, 1fr); padding: 0 0 0.75rem; }
+  .stage { width: min(100%, 62dvh); }
+  .notebook { width: min(100% - 1.5rem, 34rem); }
+}
+
+/* On a short one, the planet stays in view while the notebook scrolls. */
+@media (max-height: 32rem) and (orientation: landscape) {
+  :root { --bar-height: 3rem; --notebook-width: 20rem; }
+  .stage { position: sticky; top: 0; align-self: start; }
+  .notebook { margin-block: 0.5rem; }
+}

@@ -1,4 +1,4 @@
-import test_tabs { BrowserTab, TestColor, wait }
+import test_tabs { BrowserTab, TestColor, css, wait }
 import ./probes { color_at, looks_like, open_game, throw_and_skip }
 import ./rules/dig { Dig }
 import ./rules/flight { Throw, bearing, nearest_spot }
@@ -78,4 +78,19 @@ test "the sound stays off after a reload" {
   tab.click("Turn the sound off")
   tab.reload()
   expect tab.is_visible("Turn the sound on")
+}
+
+test "on a phone, the planet and the button that throws are both on the first screen" {
+  tab = open_game()
+  (width, height) = each((390, 800), (320, 700))
+  tab.resize(width, height)
+  button = tab.bounding_box("Throw the drop")
+  expect not tab.overflows_horizontally(css("html"))
+  expect tab.bounding_box(css(".stage")).width == F64(width)
+    and button.y + button.height <= F64(height)
+}
+
+test "random clicks and keys never break the page" {
+  set_time_limit(3m)
+  open_game().run_random_steps(60)
 }
