@@ -60,8 +60,8 @@ pub fn Flight.advance(edit self, drag: Int, width: Int) {
   pull = orbit_speed * orbit_speed / (@position.length_squared() + core_radius * core_radius)
 
   // We turn with the planet, so the drop seems to veer the other way, as Foucault's pendulum does.
-  veer = vec2(@velocity.y, -@velocity.x) * (2.0 * @spin)
+  veered = @velocity.rotate(vec2((2.0 * @spin).cos(), -(2.0 * @spin).sin()))
   kept = 1.0 - slowing * F64(drag) / F64(width)
-  @velocity = (@velocity + veer - @position * pull) * kept
+  @velocity = (veered - @position * pull) * kept
   @position = @position + @velocity
 }

@@ -28,3 +28,11 @@ test "on a spinning planet, even a drop that's let go misses the center" {
   expect after(280, let_go).position.x.abs() < 0.001
   expect after(280, let_go, spin: 0.001).position.x > 10.0
 }
+
+test "spin turns the drop without speeding it up, however long it swings" {
+  var flight = Flight(let_go, 0.0028)
+  for _ in 0..40_000 {
+    flight.advance(0, 1)
+    expect flight.position.length() < 94.0
+  }
+}

@@ -111,7 +111,10 @@ task bubble {
   loop {
     await sleep(70ms)
     now = @playback?.dig.drop.dissolved else return
-    if now != before and rocks.max_by(rock => now.of(rock) - before.of(rock)) is some(rock) { sound.bubble(rock) }
+    if now != before and rocks.max_by(rock => now.of(rock) - before.of(rock)) is some(rock) {
+      sound.bubble(rock)
+    }
+
     before = now
   }
 }

@@ -17,7 +17,7 @@ pub fn whoosh() { tone(260.0, 780.0, seconds: 0.25, volume: 0.12) }
 table bubble_pitch(rock: Cell) -> F64 {
   :iron => 150.0
   :clay => 330.0
-  else => 700.0
+  else  => 700.0
 }
 
 pub fn bubble(rock: Cell) {
@@ -32,7 +32,8 @@ pub fn play(cue: Cue) {
   match cue {
     :drop_gone => tone(900.0, 1800.0, seconds: 0.12, volume: 0.08)
     :lost(_) => tone(300.0, 55.0, seconds: 0.6, volume: 0.2)
-    :recovered(index) => tone(chord[index % chord.size], chord[index % chord.size], seconds: 1.4, volume: 0.14)
+    :recovered(index) =>
+      tone(chord[index % chord.size], chord[index % chord.size], seconds: 1.4, volume: 0.14)
     :over => {}
   }
 }

@@ -32,7 +32,7 @@ test "holding Space throws just once, and Escape stops the dig" {
 test "a hint isn't spent during a dig" {
   tab = open_game()
   for key in ["space", "h", "h", "escape", "h"] { tab.press(key) }
-  expect tab.is_visible("The chemist's notes say: position 7°.")
+  expect tab.is_visible("The chemist's notes say: position 3°.")
 }
 
 test "a throw in the middle of a drag ends the drag" {

@@ -63,7 +63,7 @@ test "the first throw recovers one treasure, as its forecast said that it might"
 
 test "a treasure that's forecast to be hit is crossed out, and is dissolved" {
   tab = open_game()
-  tab.type("Position", "354")
+  tab.type("Position", "350")
   wait(500ms)
   ruby = charted.recipes[0].level().planet.treasures[0].home
   expect remarks(tab)[0] == "The drop will hit it"

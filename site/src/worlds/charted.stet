@@ -22,7 +22,7 @@ pub const recipes: List<Recipe> = [
     spin: -0.0004,
     units: 7500,
     treasures: [:ruby, :pearl],
-    solution: Throw { stand: 7, angle: 45, strength: 50 },
+    solution: Throw { stand: 3, angle: 45, strength: 50 },
   },
   Recipe {
     name: "Dumpling",
