@@ -1,9 +1,10 @@
 // One throw at one planet, from the chemist's hand to the last treasure.
-import ./drop { Drop, Units }
+import ./drop { Drop, Tally, Units }
 import ./flight { Flight, Throw, Vector, nearest_spot }
-import ./grid { Reach, Spot, are_close, is_inside, share_a_cell }
+import ./grid { Reach, Spot, are_close, is_inside, share_a_cell, share_an_edge }
 import ./ground { Cell, Ground, is_about_to_flood }
-import ./treasure { Treasure, is_fair }
+import ./passage { has_room }
+import ./treasure { Treasure, is_fair, place_of }
 
 pub const ticks_per_second = 300
 
@@ -70,6 +71,10 @@ spec fn suits_phase(treasure: Treasure, phase: Phase) -> Bool {
 }
 
 pub fn Dig.new(planet: Planet, throw: Throw) -> Dig {
+  claim result.ground == planet.ground and result.drop.units == planet.units
+  claim result.drop.dissolved == Tally {} and result.drop.wasted == 0
+  claim every treasure in result.treasures { treasure.fate == :buried }
+
   Dig {
     ground: planet.ground,
     drop: Drop(nearest_spot(throw.hand()), planet.units),
@@ -86,6 +91,13 @@ pub fn Dig.advance(edit self) {
     (@treasures[i].fate == :lost)
       == (before.fate == :lost
         or (old @drop.units > 0 and share_a_cell(before.disc(), old @drop.disc())))
+  }
+
+  // No treasure ever jumps, or moves into rock or a dry tunnel.
+  claim every i, before in old @treasures {
+    place_of(@treasures[i]) == place_of(before)
+      or (share_an_edge(place_of(before), place_of(@treasures[i]))
+        and has_room(@ground, before.disc(), place_of(@treasures[i])))
   }
 
   @ticks += 1
@@ -113,6 +125,9 @@ pub fn Dig.fall(edit self) {
   claim every spot: Spot {
     is_inside(spot, old @drop.disc()) or @ground.at(spot) == old @ground.at(spot)
   }
+
+  // Units are wasted only as the drop vanishes, or once it has long found nothing to eat.
+  claim @drop.wasted == old @drop.wasted or @drop.units == 0 or old @idle_ticks == patience
 
   // Each tick brings the drop nearer to its end.
   claim @drop.units < old @drop.units

@@ -26,7 +26,17 @@ pub data Treasure { kind: Kind, home: Spot, fate: Fate = :buried }
 pub fn Treasure.disc(self) -> Disc { Disc { center: @home, reach: @kind.reach } }
 pub fn Treasure.cave(self) -> Disc { Disc { center: @home, reach: @kind.cave_reach } }
 
+pub spec fn place_of(treasure: Treasure) -> Spot {
+  match treasure.fate {
+    :rising(route, step) => route.get(step) else treasure.home
+    :recovered(route) => route.last() else treasure.home
+    :buried | :lost | :stranded(_) => treasure.home
+  }
+}
+
 pub fn Treasure.spot(self) -> Spot {
+  claim result == place_of(self)
+
   match @fate {
     :rising(route, step) => route[step]
     :recovered(route) => route[route.size - 1]
