@@ -81,12 +81,14 @@ pub fn aim_again() {
 
 fn react_to(cues: [Cue]) {
   for cue in cues { sound.play(cue) }
-  if cues.has(:over) { keep_score() }
+  if cues.any(cue => cue is :recovered(_)) { keep_score() }
 }
 
+// An uncharted planet is seldom met twice, so it has no record.
 fn keep_score() {
+  if not atlas.is_charted(@number) { return }
   (planet, count) = (@number, @recovered)
-  if count > @progress.value.best_on(planet) { @progress.change(it => it.record(planet, count)) }
+  @progress.change(it => it.record(planet, count))
 }
 
 task play {

@@ -1,4 +1,4 @@
-import test_tabs { css, wait }
+import test_tabs { becomes_true, css, wait }
 import ../probes { dials, looks_like, open_game, remarks, set_dials, throw_and_skip }
 import ../rules/flight { Throw }
 
@@ -51,4 +51,14 @@ test "the dice give a new planet each time" {
   expect first[0].starts_with("Uncharted planet number") and remarks(tab).size >= 2
   tab.click("An uncharted planet")
   expect tab.texts(css("hgroup p")) != first
+}
+
+test "a treasure that has come up counts, even if the dig is stopped before the rest" {
+  set_time_limit(120s)
+  tab = open_game(address: "/?planet=8&throw=205_58_68")
+  tab.click("Throw the drop")
+  expect becomes_true(30s, () => remarks(tab).has("Recovered"))
+  count = remarks(tab).count(remark => remark == "Recovered")
+  tab.click("Stop")
+  expect tab.is_visible("Onion, best {count} of 5")
 }
