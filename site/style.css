@@ -26,6 +26,8 @@ main {
   padding-inline-end: 1.25rem;
 }
 
+/* The picture */
+
 .stage {
   position: relative;
   width: min(100%, 100dvh - var(--bar-height));
@@ -37,6 +39,8 @@ main {
 
 .stage.busy { cursor: default; }
 .stage canvas { position: absolute; inset: 0; width: 100%; height: 100%; }
+
+/* The notebook */
 
 .notebook {
   display: flex;
@@ -65,6 +69,8 @@ main {
 .reading { font-variant-numeric: tabular-nums; text-align: end; }
 .buttons { display: flex; gap: 0.5rem; margin-top: 0.6rem; }
 .buttons button { min-height: 2.75rem; }
+.buttons button:not(.primary) { background: #292d55; }
+.buttons button:hover { filter: brightness(1.12); }
 #go { flex: 1; background: var(--solvent); color: #14240a; font-size: 1rem; font-weight: 650; }
 
 .notebook h2 { font-size: 1.6rem; line-height: 1.15; }
@@ -107,6 +113,8 @@ main {
 .throwing [role="status"] { display: flex; align-items: center; min-height: 2.6rem; margin-bottom: 0.3rem; font-size: 0.9rem; line-height: 1.3; }
 .throwing .verdict { color: var(--solvent); font: 1.1rem / 1.15 var(--font-heading); }
 
+/* The bar along the top */
+
 .bar {
   display: flex;
   align-items: center;
@@ -117,6 +125,7 @@ main {
 
 .bar h1 { flex: 1; margin: 0; font: 1.35rem / 1.1 var(--font-heading); }
 .bar h1 em { color: var(--solvent); }
+.tools { display: flex; }
 .planets { display: flex; align-items: center; gap: 0.5rem; }
 
 .orb {
@@ -142,9 +151,11 @@ main {
   font-weight: 650;
 }
 
+.orb.perfect svg { color: #ffd23c; fill: currentColor; }
 .orb:hover span { filter: brightness(1.3); }
 .orb[aria-current] { box-shadow: 0 0 0 2px #0c0d22, 0 0 0 4px var(--solvent); }
-.tools { display: flex; }
+
+/* The help */
 
 .help { width: min(44rem, 100vw - 2rem); max-width: none; border: 1px solid var(--line); background: #13152e; }
 .help header { display: flex; align-items: center; justify-content: space-between; }

@@ -60,7 +60,7 @@ fn paint_shade(pen: Pen) {
 fn paint_turf(pen: Pen, hue: Int) {
   for degrees in 0..360 {
     tuft = scatter(Spot { x: degrees, y: 0 }, 4)
-    point = flight.bearing(F64(degrees)) * (planet_radius - 0.3)
-    fill_circle(pen, point, 1.0 + 0.4 * tuft, "hsl({hue} 45% {(42.0 + 8.0 * tuft).round()}%)")
+    point = flight.bearing(F64(degrees)) * (planet_radius - 0.2)
+    fill_circle(pen, point, 1.3 + 0.3 * tuft, "hsl({hue} 45% {(42.0 + 8.0 * tuft).round()}%)")
   }
 }

@@ -33,7 +33,7 @@ fn tree(pen: Pen, hue: Int) {
 
 // The clouds lag behind the turning planet, which shows how fast it spins and which way.
 pub fn clouds(pen: Pen, spin: F64, seconds: F64) {
-  pen.fill_style = "rgb(225 235 255 / 0.2)"
+  pen.fill_style = "rgb(200 220 255 / 0.5)"
   for (start, height) in [(0.9, 19.0), (2.4, 15.0), (3.5, 20.0), (5.1, 17.0)] {
     pen.save()
     pen.rotate(start - 0.3 * spin * F64(ticks_per_second) * seconds)

@@ -15,7 +15,7 @@ pub view Controls() {
       } else if game.is_digging {
         <button on.click={stop()}>"Stop"</button>
       } else if game.recovered > 0 {
-        <button class="next" on.click={visit(atlas.after(game.number))}>"Next planet"</button>
+        <button on.click={visit(atlas.after(game.number))}>"Next planet"</button>
       }
     </div>
   </div>

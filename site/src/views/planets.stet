@@ -30,6 +30,7 @@ view Orb(number: PlanetNumber, recipe: Recipe) {
 
   <button
     class="orb plain"
+    class.perfect={@best == @total}
     style.--hue={recipe.hue}
     style.--share="{100 * @best / @total}%"
     aria-label={@label}

@@ -11,7 +11,7 @@ fn spring(bearing: F64, span: F64, radius: F64) -> Spring { Spring { bearing, sp
 pub const recipes: List<Recipe> = [
   Recipe {
     name: "Pebble",
-    blurb: "Soft, wet and forgiving. Nick each cave, but don't touch what's inside.",
+    blurb: "You have one drop of universal solvent. Nick each cave without touching its treasure, and groundwater will float it up.",
     hue: 105,
     geology: Geology {
       seed: 3,
