@@ -75,3 +75,17 @@ test "a treasure that's forecast to be hit is crossed out, and is dissolved" {
   throw_and_skip(tab)
   expect remarks(tab)[0] == "Dissolved"
 }
+
+test "a throw that misses the only spring leaves an opened cave dry" {
+  tab = open_game(address: "/?planet=4&throw=58_50_55")
+  throw_and_skip(tab)
+  expect remarks(tab) == ["No water reached it", "Still sealed in", "Still sealed in"]
+  expect status(tab) == "Nothing came up, but what a pretty hole."
+}
+
+test "a cave that's only cracked floods, but its treasure can't get out" {
+  tab = open_game(address: "/?throw=353_45_50")
+  expect remarks(tab)[0] == "Only a crack so far"
+  throw_and_skip(tab)
+  expect remarks(tab)[0] == "Passage too narrow"
+}
