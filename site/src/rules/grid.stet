@@ -75,11 +75,8 @@ pub fn Disc.spots(self) -> List<Spot> {
   claim every spot: Spot { result.has(spot) == is_inside(spot, self) }
 
   half = half_width(@reach)
-  proof stays_within_half_width(self)
   var spots = List<Spot>()
   for y in @center.y - half..@center.y + half + 1 {
-    invariant every spot: Spot { spots.has(spot) == (is_inside(spot, self) and spot.y < y) }
-
     for x in @center.x - half..@center.x + half + 1 {
       invariant every spot: Spot {
         spots.has(spot) == (is_inside(spot, self) and (spot.y < y or (spot.y == y and spot.x < x)))

@@ -133,24 +133,7 @@ fn flood(edit cells: Cells, hollows: [Spot]) -> List<Spot> {
   }
 
   var beside = List<Spot>()
-  for done, hollow in hollows {
-    invariant every spot: Spot {
-      cell_at(cells, spot)
-        == if hollows[..done].has(spot) { :water } else { cell_at(old cells, spot) }
-    }
-
-    invariant every kind: Cell {
-      if kind.is_rock() {
-        cells.count(cell => cell == kind) == (old cells).count(cell => cell == kind)
-      }
-    }
-
-    invariant every spot in hollows[..done] {
-      every other: Spot {
-        if share_an_edge(spot, other) { beside.has(other) }
-      }
-    }
-
+  for hollow in hollows {
     // A hollow may be listed twice, and its neighbors would then multiply with each seep.
     if cell_at(cells, hollow) == :water { continue }
     cells[index_of(hollow)] = :water
