@@ -61,6 +61,16 @@ pub type Dig {
     }
   }
 
+  // The drop is never topped up, and once it has gone, no more treasures are lost.
+  claim every method {
+    @drop.units <= old @drop.units and @drop.starting_units == old @drop.starting_units
+  }
+  claim every method {
+    every i, before in old @treasures {
+      if old @drop.units == 0 and @treasures[i].fate == :lost { before.fate == :lost }
+    }
+  }
+
 spec fn suits_phase(treasure: Treasure, phase: Phase) -> Bool {
   match treasure.fate {
     :buried => phase is :falling | :flooding
@@ -124,6 +134,11 @@ pub fn Dig.fall(edit self) {
   claim are_close(old @drop.spot, @drop.spot)
   claim every spot: Spot {
     is_inside(spot, old @drop.disc()) or @ground.at(spot) == old @ground.at(spot)
+  }
+
+  // If it survives, it has dissolved all the rock that it covered.
+  claim @drop.units == 0 or every spot: Spot {
+    if is_inside(spot, old @drop.disc()) { not @ground.at(spot).is_rock() }
   }
 
   // Units are wasted only as the drop vanishes, or once it has long found nothing to eat.
