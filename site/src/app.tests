@@ -1,5 +1,5 @@
 import test_tabs { BrowserTab, TestColor, css, wait }
-import ./probes { color_at, looks_like, open_game, throw_and_skip }
+import ./probes { color_at, is_ruby_red, looks_like, open_game, throw_and_skip }
 import ./rules/dig { Dig }
 import ./rules/flight { Throw, bearing, nearest_spot }
 import ./rules/grid { Disc, Spot }
@@ -49,10 +49,6 @@ test "the drop is drawn in the chemist's hand until it's thrown, and then it dig
   tab.click("Throw the drop")
   wait(1s)
   expect color_at(tab, "figures", 0, -93).a == 0 and looks_like(tab, 7, -80) == "water"
-}
-
-fn is_ruby_red(color: TestColor) -> Bool {
-  color.a == 255 and color.r > 180 and color.g < 170 and color.b < 190
 }
 
 test "a recovered treasure leaves its cave for the sky, and a lost one leaves a cross" {

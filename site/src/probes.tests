@@ -25,6 +25,10 @@ pub fn color_at(tab: BrowserTab, canvas: Str, x: Int, y: Int) -> TestColor {
   tab.color_at(css("canvas.{canvas}"), left, top)
 }
 
+pub fn is_ruby_red(color: TestColor) -> Bool {
+  color.a == 255 and color.r > 180 and color.g < 170 and color.b < 190
+}
+
 // What a person would take a cell to be, from its color.
 pub fn looks_like(tab: BrowserTab, x: Int, y: Int) -> Str {
   opening = color_at(tab, "openings", x, y)

@@ -33,6 +33,7 @@ test "a dig that's watched to its end counts, and leads on to the next planet" {
   expect not tab.is_visible("Next planet")
   wait(20s)
   expect tab.is_visible("Pebble, best 1 of 2")
+  expect (tab.attribute("Pebble, best 1 of 2", "style") else "").contains("--share: 50%")
   tab.click("Next planet")
   expect tab.texts(css("h2")) == ["Dumpling"]
 }

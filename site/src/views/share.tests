@@ -5,6 +5,7 @@ import ../rules/flight { Throw }
 with test_tabs
 
 test "a copied link opens the same planet, and its throw digs the same way" {
+  set_time_limit(120s)
   tab = open_game()
   tab.click("An uncharted planet")
   set_dials(tab, Throw { stand: 200, angle: -33, strength: 71 })

@@ -1,5 +1,5 @@
-import test_tabs { BrowserTab, wait }
-import ../probes { color_at, open_game, throw_and_skip }
+import test_tabs { BrowserTab, becomes_true, wait }
+import ../probes { color_at, is_ruby_red, open_game, remarks, throw_and_skip }
 import ../rules/dig { Dig, Mark }
 import ../rules/flight { Throw, nearest_spot }
 import ../rules/grid { Disc }
@@ -7,10 +7,10 @@ import ../worlds/charted
 
 with test_tabs
 
-fn trail_of_first_throw() -> List<Mark> {
+fn first_dig() -> Dig {
   var dig = Dig(charted.recipes[0].level().planet, Throw { stand: 0, angle: 45, strength: 50 })
   dig.finish()
-  dig.trail
+  dig
 }
 
 // A thin line can pass between the centers of cells, so this looks at the neighbors too.
@@ -20,17 +20,36 @@ fn is_marked(tab: BrowserTab, mark: Mark) -> Bool {
 }
 
 test "the forecast is drawn along the drop's real path, and leaves out its end" {
-  trail = trail_of_first_throw()
+  trail = first_dig().trail
   tab = open_game()
   for tick in [150, 350, 500, 700, 850] { expect is_marked(tab, trail[tick]) }
   expect not is_marked(tab, trail[trail.size - 150])
 }
 
 test "after a throw, the whole of its path stays on the planet to aim by" {
-  trail = trail_of_first_throw()
+  trail = first_dig().trail
   tab = open_game()
   throw_and_skip(tab)
   tab.click("Aim again")
   wait(500ms)
   expect is_marked(tab, trail[trail.size - 150])
+
+  // It doesn't outlast a visit to another planet.
+  tab.click("Dumpling, best 0 of 3")
+  tab.click("Pebble, best 1 of 2")
+  wait(500ms)
+  expect not is_marked(tab, trail[trail.size - 150])
+}
+
+test "a rising treasure is drawn on its passage, as far along as it has had time to go" {
+  set_time_limit(120s)
+  :recovered(route) = first_dig().treasures[0].fate else panic("the first throw wins the ruby")
+  tab = open_game()
+  tab.click("Throw the drop")
+  expect becomes_true(20s, () => remarks(tab)[0] == "Floating up")
+  wait(1s)
+
+  // It rises 50 cells a second, and a frame here is a quarter of a second.
+  seen = route.find_where(spot => is_ruby_red(color_at(tab, "figures", spot.x, spot.y))) else 0
+  expect 35 <= seen <= 65
 }
