@@ -1,5 +1,5 @@
 // One throw at one planet, from the chemist's hand to the last treasure.
-import ./drop { Drop, Tally, Units }
+import ./drop { Drop, Tally, Units, covers_rock, wastes_only_dregs }
 import ./flight { Flight, Throw, Vector, nearest_spot }
 import ./grid { Reach, Spot, are_close, is_inside, share_a_cell, share_an_edge }
 import ./ground { Cell, Ground, is_about_to_flood }
@@ -80,9 +80,22 @@ spec fn suits_phase(treasure: Treasure, phase: Phase) -> Bool {
   }
 }
 
+// What one tick may cost a falling drop. The numbers are written out, so that a slip in a constant
+// can't change the rule along with the code.
+spec fn spends_fairly(before: Dig, after: Dig) -> Bool {
+  if covers_rock(before.drop.disc(), before.ground) {
+    // Any rock at all starts the two seconds again.
+    after.idle_ticks == 0 and wastes_only_dregs(before.drop, after.drop, after.ground)
+  } else if before.idle_ticks < 600 {
+    after.idle_ticks == before.idle_ticks + 1 and after.drop.units == before.drop.units
+  } else {
+    after.idle_ticks == 600 and after.drop.units == max(before.drop.units - 25, 0)
+  }
+}
+
 pub fn Dig.new(planet: Planet, throw: Throw) -> Dig {
   claim result.ground == planet.ground and result.drop.units == planet.units
-  claim result.drop.dissolved == Tally {} and result.drop.wasted == 0
+  claim result.drop.dissolved == Tally {} and result.drop.wasted == 0 and result.idle_ticks == 0
   claim every treasure in result.treasures { treasure.fate == :buried }
 
   Dig {
@@ -109,6 +122,8 @@ pub fn Dig.advance(edit self) {
       or (share_an_edge(place_of(before), place_of(@treasures[i]))
         and has_room(@ground, before.disc(), place_of(@treasures[i])))
   }
+
+  claim if old @phase == :falling { spends_fairly(old self, self) } else { @drop == old @drop }
 
   @ticks += 1
   match @phase {
@@ -141,8 +156,7 @@ pub fn Dig.fall(edit self) {
     if is_inside(spot, old @drop.disc()) { not @ground.at(spot).is_rock() }
   }
 
-  // Units are wasted only as the drop vanishes, or once it has long found nothing to eat.
-  claim @drop.wasted == old @drop.wasted or @drop.units == 0 or old @idle_ticks == patience
+  claim spends_fairly(old self, self)
 
   // Each tick brings the drop nearer to its end.
   claim @drop.units < old @drop.units

@@ -68,3 +68,29 @@ test "watching a dig ends the same way as skipping it" {
   expect watched.ground == skipped.ground and watched.drop == skipped.drop
   expect watched.treasures == skipped.treasures
 }
+
+test "boiling starts after 600 ticks in a row without rock, and takes 25 units a tick" {
+  var dig = Dig(ball(:chalk), let_go), ticks_without_rock = 0, longest_lull_survived = 0
+  while dig.phase == :falling {
+    before = copy dig.drop
+    expect dig.is_boiling() == (ticks_without_rock >= 600)
+    dig.advance()
+    if dig.drop.dissolved != before.dissolved {
+      longest_lull_survived = max(longest_lull_survived, ticks_without_rock)
+      ticks_without_rock = 0
+    } else {
+      ticks_without_rock += 1
+      boiled = if ticks_without_rock > 600 { min(25, before.units) } else { 0 }
+      expect dig.drop.units == before.units - boiled
+    }
+  }
+
+  // This dig has both a lull that rock ends, and one that boiling does.
+  expect longest_lull_survived > 50 and ticks_without_rock > 600
+}
+
+test "a drop that never runs out of chalk spends every last unit on it" {
+  units = each(1, 4, 39, 40, 41, 300)
+  dig = finished(ball(:chalk, units: units))
+  expect dig.drop.dissolved.chalk == units and dig.drop.wasted == 0
+}

@@ -65,6 +65,19 @@ pub fn Drop.step_toward(edit self, goal: Spot) {
   @spot = @spot.step_toward(goal)
 }
 
+pub spec fn covers_rock(disc: Disc, ground: Ground) -> Bool {
+  any spot: Spot { is_inside(spot, disc) and ground.at(spot).is_rock() }
+}
+
+// Either nothing was wasted, or the drop is gone and left a cell whole that it couldn't afford.
+pub spec fn wastes_only_dregs(before: Drop, after: Drop, ground: Ground) -> Bool {
+  dregs = after.wasted - before.wasted
+  dregs == 0
+    or (after.units == 0 and any spot: Spot {
+      is_inside(spot, before.disc()) and 0 < dregs < ground.at(spot).cost
+    })
+}
+
 // Dissolves the rock that the drop covers, for as long as its units last. Returns the drag of what
 // was dissolved.
 pub fn Drop.eat(edit self, edit ground: Ground) -> Int {
@@ -85,15 +98,21 @@ pub fn Drop.eat(edit self, edit ground: Ground) -> Int {
         and ground.at(spot) == :hollow)
   }
 
-  // A drop that survives has cleared all that it covered, and wasted nothing.
+  // A drop that survives has cleared all that it covered.
   claim @is_gone() or every spot: Spot {
     if is_inside(spot, old @disc()) { not ground.at(spot).is_rock() }
   }
 
-  claim if @is_gone() { @wasted - old @wasted < Cell.iron.cost } else { @wasted == old @wasted }
+  // It loses units just when it finds rock, and wastes only a last few that couldn't buy a cell.
+  claim (@units < old @units) == (old @units > 0 and covers_rock(old @disc(), old ground))
+  claim wastes_only_dregs(old self, self, ground)
 
   var drag = 0
-  for spot in @disc().spots() {
+  spots = @disc().spots()
+  for done, spot in spots {
+    invariant every i in 0..done { not ground.at(spots[i]).is_rock() }
+    invariant @units < old @units or ground == old ground
+
     cell = ground.at(spot)
     if not cell.is_rock() { continue }
 

@@ -1,3 +1,4 @@
+import ../rules/ground { Ground }
 import ../worlds/charted
 
 // Its spin keeps a drop in the soft outer rock, so falls are longest here.
@@ -29,4 +30,13 @@ test "each cue is given once, in the order that it happens" {
   while not playback.is_still() { cues.extend(playback.advance(0.01)) }
   expect cues == [Cue.lost(1), :drop_gone, :recovered(0), :over]
   expect playback.skip().is_empty()
+}
+
+test "a drop that finds no rock starts to boil after two seconds by the clock" {
+  nothing = Planet { ground: Ground(_ => :sky), treasures: [], units: 3000, spin: 0.0 }
+  var playback = Playback(nothing, Throw { stand: 0, angle: 0, strength: 0 })
+  _ = playback.advance(1.99)
+  expect playback.dig.drop.units == 3000 and not playback.dig.is_boiling()
+  _ = playback.advance(0.02)
+  expect playback.dig.drop.units < 3000 and playback.dig.is_boiling()
 }
