@@ -2,7 +2,7 @@
 import ./drop { Drop, Tally, Units, covers_rock, wastes_only_dregs }
 import ./flight { Flight, Throw, Vector, nearest_spot }
 import ./grid { Reach, Spot, are_close, is_inside, share_a_cell, share_an_edge }
-import ./ground { Cell, Ground, is_about_to_flood }
+import ./ground { Cell, Ground, is_about_to_flood, keeps_pockets_dry, only_opens_and_floods }
 import ./passage { has_room }
 import ./treasure { Treasure, is_fair, place_of }
 
@@ -51,6 +51,10 @@ pub type Dig {
       }
     }
   }
+
+  // Water spreads only from water, and never drains away.
+  claim every method { only_opens_and_floods(old @ground, @ground) }
+  claim every method { keeps_pockets_dry(old @ground, @ground) }
 
   // No treasure is added or taken away, and a lost one is lost for good.
   claim every method {
@@ -121,6 +125,13 @@ pub fn Dig.advance(edit self) {
     place_of(@treasures[i]) == place_of(before)
       or (share_an_edge(place_of(before), place_of(@treasures[i]))
         and has_room(@ground, before.disc(), place_of(@treasures[i])))
+  }
+
+  // In one tick, water spreads only into hollows that share an edge with it.
+  claim every spot: Spot {
+    if @ground.at(spot) == :water {
+      old @ground.at(spot) == :water or is_about_to_flood(old @ground, spot)
+    }
   }
 
   claim if old @phase == :falling { spends_fairly(old self, self) } else { @drop == old @drop }

@@ -96,6 +96,36 @@ pub spec fn is_about_to_flood(ground: Ground, spot: Spot) -> Bool {
   borders_water(ground.cells, spot)
 }
 
+// Whether nothing but rock and sky lies around some cells, so that water has no way in.
+pub spec fn is_walled_off(pocket: [Spot], ground: Ground) -> Bool {
+  every spot in pocket {
+    every other: Spot {
+      if share_an_edge(spot, other) {
+        pocket.has(other) or ground.at(other) is not :hollow | :water
+      }
+    }
+  }
+}
+
+pub spec fn is_dry(pocket: [Spot], ground: Ground) -> Bool {
+  every spot in pocket { ground.at(spot) != :water }
+}
+
+// Rock can become a hollow, and a hollow can flood. Nothing goes back, and the sky never changes.
+pub spec fn only_opens_and_floods(before: Ground, after: Ground) -> Bool {
+  every spot: Spot {
+    after.at(spot) == before.at(spot)
+      or (before.at(spot) is not :sky | :water and after.at(spot) is :hollow | :water)
+  }
+}
+
+// Water never comes from nowhere: any dry part of the planet that's still walled off is still dry.
+pub spec fn keeps_pockets_dry(before: Ground, after: Ground) -> Bool {
+  every pocket: List<Spot> {
+    if is_dry(pocket, before) and is_walled_off(pocket, after) { is_dry(pocket, after) }
+  }
+}
+
 // Water spreads by one cell, into each hollow that's beside it. Returns whether any was.
 pub fn Ground.seep(edit self) -> Bool {
   claim every spot: Spot {
