@@ -2,9 +2,13 @@
 import ./drop { Drop, Tally, Units, covers_rock, wastes_only_dregs }
 import ./flight { Flight, Throw, Vector, nearest_spot }
 import ./grid { Reach, Spot, are_close, is_inside, share_a_cell, share_an_edge }
-import ./ground { Cell, Ground, is_about_to_flood, keeps_pockets_dry, only_opens_and_floods }
+import ./ground {
+  Cell, Ground, differ_only_in_water, is_about_to_flood, keeps_pockets_dry, only_opens_and_floods,
+}
 import ./passage { has_room }
 import ./treasure { Treasure, is_fair, place_of }
+
+part proofs/dig
 
 pub const ticks_per_second = 300
 

@@ -1,6 +1,8 @@
 // The drop of solvent, and the account of where its units have gone.
 import ./grid { Disc, Reach, Spot, are_close, is_inside }
-import ./ground { Cell, Ground }
+import ./ground { Cell, Ground, differ_only_in_water }
+
+part proofs/drop
 
 pub type Units = Int where 0 <= it <= 30_000
 

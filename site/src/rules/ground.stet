@@ -126,6 +126,12 @@ pub spec fn keeps_pockets_dry(before: Ground, after: Ground) -> Bool {
   }
 }
 
+pub spec fn differ_only_in_water(a: Ground, b: Ground) -> Bool {
+  every spot: Spot {
+    a.at(spot) == b.at(spot) or (a.at(spot) is :hollow | :water and b.at(spot) is :hollow | :water)
+  }
+}
+
 // Water spreads by one cell, into each hollow that's beside it. Returns whether any was.
 pub fn Ground.seep(edit self) -> Bool {
   claim every spot: Spot {
