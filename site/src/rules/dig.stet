@@ -60,6 +60,9 @@ pub type Dig {
   claim every method { only_opens_and_floods(old @ground, @ground) }
   claim every method { keeps_pockets_dry(old @ground, @ground) }
 
+  // Nothing but `fall` moves the drop on, so a dig can't stray from the course that its throw set.
+  claim every method except [fall] { stays_on_course(old self, self) }
+
   // No treasure is added or taken away, and a lost one is lost for good.
   claim every method {
     @treasures.size == old @treasures.size and every i, before in old @treasures {
@@ -144,7 +147,10 @@ pub fn Dig.advance(edit self) {
   match @phase {
     :falling => {
       if @ticks % 14 == 0 { _ = @ground.seep() }
+      spec twin = self
+      prove have_fallen_alike(old self, twin)
       @fall()
+      prove fallen(twin) is some(next) and identical(next, self)
     }
     :flooding => if @ticks % 3 == 0 { @flood() }
     :rising => if @ticks % 6 == 0 { @float() }
@@ -218,6 +224,49 @@ pub fn Dig.finish(edit self) {
   @finish_falling()
   while @phase == :flooding { @flood() }
   while @phase == :rising { @float() }
+}
+
+// The player may skip at any tick, or never, and the dig comes to the same end. Nothing calls this:
+// its claim is the proof.
+pub fn skipping_ends_as_watching_does(
+  planet: Planet,
+  throw: Throw,
+  ticks: Size,
+) -> ProofOnly<Bool> {
+  claim result
+
+  start = Dig(planet, throw)
+  var watched = copy start, skipped = copy start
+  while watched.phase != :over {
+    invariant descends_from(start, watched)
+
+    watched.advance()
+  }
+
+  for _ in 0..ticks {
+    invariant descends_from(start, skipped)
+
+    skipped.advance()
+  }
+
+  skipped.finish()
+  proof ends_only_one_way(start, watched, skipped)
+  proof_only(have_ended_alike(watched, skipped))
+}
+
+// The ledger, the path, every cell, and what became of each treasure are the same.
+spec fn have_ended_alike(a: Dig, b: Dig) -> Bool {
+  a.drop == b.drop
+    and identical(a.trail, b.trail)
+    and every spot: Spot { a.ground.at(spot) == b.ground.at(spot) }
+    and a.treasures.size == b.treasures.size
+    and every i, treasure in a.treasures {
+      if treasure.fate is :recovered(_) {
+        b.treasures[i].fate is :recovered(_)
+      } else {
+        b.treasures[i].fate == treasure.fate
+      }
+    }
 }
 
 fn Dig.flood(edit self) {

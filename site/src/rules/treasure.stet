@@ -1,5 +1,5 @@
 // A treasure, and what can become of it.
-import ./grid { Disc, Reach, Spot, share_a_cell }
+import ./grid { Disc, Reach, Spot, is_inside, share_a_cell, share_an_edge }
 import ./ground { Ground }
 import ./passage { is_passage, is_trapped }
 
@@ -44,13 +44,36 @@ pub fn Treasure.spot(self) -> Spot {
   }
 }
 
-// A treasure that has left home is on a passage, and one that's stranded has none.
+// A treasure that has left home is on a passage, and one that's stranded has none, for the reason
+// that it gives.
 pub spec fn is_fair(treasure: Treasure, ground: Ground) -> Bool {
   match treasure.fate {
     :rising(route, step) => step < route.size and is_passage(route, ground, treasure.disc())
     :recovered(route) => is_passage(route, ground, treasure.disc())
-    :stranded(_) => is_trapped(ground, treasure.disc())
+    :stranded(obstacle) =>
+      is_trapped(ground, treasure.disc()) and is_true_reason(obstacle, treasure, ground)
     :buried | :lost => true
+  }
+}
+
+spec fn is_true_reason(obstacle: Obstacle, treasure: Treasure, ground: Ground) -> Bool {
+  is_flooded = ground.at(treasure.home) == :water
+  match obstacle {
+    :sealed => not is_flooded and not has_gap(treasure.cave(), ground)
+    :dry => not is_flooded and has_gap(treasure.cave(), ground)
+    :narrow => is_flooded
+  }
+}
+
+// Whether any cell of a cave's wall is missing.
+pub spec fn has_gap(cave: Disc, ground: Ground) -> Bool {
+  any inner: Spot {
+    any wall: Spot {
+      is_inside(inner, cave)
+        and share_an_edge(inner, wall)
+        and not is_inside(wall, cave)
+        and not ground.at(wall).is_rock()
+    }
   }
 }
 
@@ -89,6 +112,8 @@ fn Treasure.obstacle(self, ground: Ground) -> Obstacle {
 }
 
 pub fn Treasure.is_cave_open(self, ground: Ground) -> Bool {
+  claim result == has_gap(@cave(), ground)
+
   @cave().spots().any(spot => {
     spot.neighbors().any(wall => not @cave().covers(wall) and not ground.at(wall).is_rock())
   })

@@ -1,3 +1,4 @@
+import ../rules/dig { Phase }
 import ../rules/ground { Ground }
 import ../worlds/charted
 
@@ -39,4 +40,46 @@ test "a drop that finds no rock starts to boil after two seconds by the clock" {
   expect playback.dig.drop.units == 3000 and not playback.dig.is_boiling()
   _ = playback.advance(0.02)
   expect playback.dig.drop.units < 3000 and playback.dig.is_boiling()
+}
+
+type ChartedIndex = Int where 0 <= it < 8
+
+fn watched(planet: Planet, throw: Throw) -> Playback {
+  var playback = Playback(planet, throw)
+  while playback.dig.phase != :over { _ = playback.advance(0.05) }
+  playback
+}
+
+// The proof leaves out the route that each treasure takes, which this compares too.
+fn expect_same_end(skipped: Playback, watched: Playback) {
+  expect skipped.dig.ground.differences_from(watched.dig.ground) == []
+  expect skipped.dig.drop == watched.dig.drop and skipped.dig.treasures == watched.dig.treasures
+  expect skipped.dig.phase == :over and skipped.ages.size == watched.ages.size
+}
+
+test "on any charted planet, a skip at any moment ends as watching does" (
+  index: ChartedIndex,
+  throw: Throw,
+  frames: u8,
+) {
+  set_time_limit(120s)
+  planet = charted.recipes[index].level().planet
+  var skipped = Playback(planet, throw)
+  for _ in 0..frames { _ = skipped.advance(0.05) }
+  _ = skipped.skip()
+  expect_same_end(skipped, watched(planet, throw))
+}
+
+test "a winning throw ends the same way, whichever phase it's skipped in" {
+  set_time_limit(120s)
+  recipe = charted.recipes[each(0..8)]
+  planet = recipe.level().planet
+  end = watched(planet, recipe.solution)
+  var playback = Playback(planet, recipe.solution)
+  for phase in Phase.all {
+    while playback.dig.phase != phase { _ = playback.advance(0.001) }
+    var skipped = copy playback
+    _ = skipped.skip()
+    expect_same_end(skipped, end)
+  }
 }
