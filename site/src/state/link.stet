@@ -7,6 +7,12 @@ pub fn read_planet(text: Str?) -> PlanetNumber? { PlanetNumber.of(try (try text)
 
 pub fn write_throw(throw: Throw) -> Text { "{throw.stand}_{throw.angle}_{throw.strength}" }
 
+// Whatever is written in a link is read back as it was.
+pub proof fn links_read_back(planet: PlanetNumber, throw: Throw) {
+  claim read_planet("{planet}") == planet
+  claim read_throw(write_throw(throw)) == throw
+}
+
 pub fn read_throw(text: Str?) -> Throw? {
   [stand, angle, strength] = (try text).split('_').list() else return none
   Throw {
