@@ -107,7 +107,9 @@ spec fn spends_fairly(before: Dig, after: Dig) -> Bool {
 pub fn Dig.new(planet: Planet, throw: Throw) -> Dig {
   claim result.ground == planet.ground and result.drop.units == planet.units
   claim result.drop.dissolved == Tally {} and result.drop.wasted == 0 and result.idle_ticks == 0
-  claim every treasure in result.treasures { treasure.fate == :buried }
+  claim result.treasures.size == planet.treasures.size and every i, treasure in planet.treasures {
+    result.treasures[i] == Treasure { kind: treasure.kind, home: treasure.home, fate: :buried }
+  }
 
   Dig {
     ground: planet.ground,

@@ -3,7 +3,6 @@ import ../rules/dig { Dig }
 import ../rules/grid { Spot }
 import ../rules/ground { Ground, extent }
 import ../state/link
-import ./burial
 
 test "every planet has treasures in sealed caves, and a throw that recovers them all" (
   number: PlanetNumber,

@@ -18,6 +18,8 @@ const least_distance_from_center = 32.0
 
 // A treasure is left out if no place is found for it.
 pub fn bury(barren: Planet, solution: Throw, kinds: [Kind], seed: u64) -> Planet {
+  claim if barren.treasures.is_empty() { is_won_by(result, solution) }
+
   var planet = copy barren, rng = random.new(seed)
   for index, kind in kinds {
     // The treasures are spread along the path, in the order that they're listed.
@@ -28,10 +30,23 @@ pub fn bury(barren: Planet, solution: Throw, kinds: [Kind], seed: u64) -> Planet
   planet
 }
 
+// Whether a dig of this throw ends with each of the planet's treasures recovered.
+pub spec fn is_won_by(planet: Planet, throw: Throw) -> Bool {
+  every i in 0..planet.treasures.size {
+    played(planet, throw).treasures.get(i)?.fate is some(:recovered(_))
+  }
+}
+
 pub fn is_solved_by(planet: Planet, throw: Throw) -> Bool {
+  claim result == is_won_by(planet, throw)
+
+  played(planet, throw).recovered_count() == planet.treasures.size
+}
+
+fn played(planet: Planet, throw: Throw) -> Dig {
   var dig = Dig(planet, throw)
   dig.finish()
-  dig.recovered_count() == planet.treasures.size
+  dig
 }
 
 // A guess proposes each place, and playing the whole dig decides.
@@ -42,6 +57,8 @@ fn bury_one(
   earliest: F64,
   edit rng: random.Rng,
 ) -> Planet? {
+  claim if result is some(richer) { is_won_by(richer, solution) }
+
   var dig = Dig(planet, solution), trials = 0
   dig.finish_falling()
   wide_marks = dig.trail.count(mark => mark.reach > kind.reach)

@@ -10,6 +10,8 @@ const fewest_treasures = 2
 
 // Now and then a recipe has no good places for its treasures, and another is tried.
 pub fn level(number: Int) -> Level {
+  claim result.planet.treasures.size >= 2
+
   var rng = random.new(number)
   loop {
     level = invent(number, edit rng).level()
