@@ -72,6 +72,13 @@ pub type Dig {
     }
   }
 
+  // A treasure that has come up stays up.
+  claim every method {
+    every i, before in old @treasures {
+      if before.fate is :recovered(_) { @treasures[i] == before }
+    }
+  }
+
   // The drop is never topped up, and once it has gone, no more treasures are lost.
   claim every method {
     @drop.units <= old @drop.units and @drop.starting_units == old @drop.starting_units
@@ -88,6 +95,18 @@ spec fn suits_phase(treasure: Treasure, phase: Phase) -> Bool {
     :rising(_, _) => phase == :rising
     :recovered(_) | :stranded(_) => phase is :rising | :over
     :lost => true
+  }
+}
+
+// In one tick, a falling drop goes a cell at most, and dissolves only rock that it covers. If it
+// survives, it has dissolved all of that.
+spec fn digs_fairly(before: Dig, after: Dig) -> Bool {
+  are_close(before.drop.spot, after.drop.spot) and every spot: Spot {
+    if is_inside(spot, before.drop.disc()) {
+      after.drop.units == 0 or not after.ground.at(spot).is_rock()
+    } else {
+      not before.ground.at(spot).is_rock() or after.ground.at(spot) == before.ground.at(spot)
+    }
   }
 }
 
@@ -143,7 +162,11 @@ pub fn Dig.advance(edit self) {
     }
   }
 
-  claim if old @phase == :falling { spends_fairly(old self, self) } else { @drop == old @drop }
+  claim if old @phase == :falling {
+    digs_fairly(old self, self) and spends_fairly(old self, self)
+  } else {
+    @drop == old @drop and differ_only_in_water(old @ground, @ground)
+  }
 
   @ticks += 1
   match @phase {
@@ -168,18 +191,13 @@ pub fn Dig.fall(edit self) {
       == (before.fate == :lost or share_a_cell(before.disc(), old @drop.disc()))
   }
 
-  // The drop goes a cell at a time, and changes only the ground that it covers.
-  claim are_close(old @drop.spot, @drop.spot)
+  claim digs_fairly(old self, self) and spends_fairly(old self, self)
+
+  // It moves no water, and changes only the ground that the drop covers.
   claim every spot: Spot {
-    is_inside(spot, old @drop.disc()) or @ground.at(spot) == old @ground.at(spot)
+    @ground.at(spot) == old @ground.at(spot)
+      or (is_inside(spot, old @drop.disc()) and @ground.at(spot) == :hollow)
   }
-
-  // If it survives, it has dissolved all the rock that it covered.
-  claim @drop.units == 0 or every spot: Spot {
-    if is_inside(spot, old @drop.disc()) { not @ground.at(spot).is_rock() }
-  }
-
-  claim spends_fairly(old self, self)
 
   // Each tick brings the drop nearer to its end.
   claim @drop.units < old @drop.units

@@ -57,7 +57,13 @@ pub type Drop {
 pub fn Drop.new(spot: Spot, units: Units) -> Drop { Drop { spot, units, starting_units: units } }
 
 pub fn Drop.is_gone(self) -> Bool { @units == 0 }
-pub fn Drop.disc(self) -> Disc { Disc { center: @spot, reach: reach_for(@units) } }
+
+// The claims on what the drop covers and touches all go by this.
+pub fn Drop.disc(self) -> Disc {
+  claim result.center == @spot and result.reach == reach_for(@units) and result.reach >= 2
+
+  Disc { center: @spot, reach: reach_for(@units) }
+}
 
 // However fast it's going, the drop moves a cell at a time, so it can't jump over anything.
 pub fn Drop.step_toward(edit self, goal: Spot) {

@@ -13,7 +13,11 @@ pub table Cell | cost: Size | drag: Size {
 
 pub const rocks: List<Cell> = [:chalk, :clay, :iron]
 
-pub fn Cell.is_rock(self) -> Bool { self is :chalk | :clay | :iron }
+pub fn Cell.is_rock(self) -> Bool {
+  claim result == (@cost > 0)
+
+  self is :chalk | :clay | :iron
+}
 
 // The grid runs this many cells each way from the center. Everything beyond it is sky.
 pub const extent = 88
@@ -61,8 +65,14 @@ pub fn Ground.is_at_surface(self, spot: Spot) -> Bool {
 pub fn Ground.count(self, kind: Cell) -> Size { @cells.count(cell => cell == kind) }
 
 pub fn Ground.differences_from(self, other: Ground) -> List<Spot> {
+  claim every spot: Spot { result.has(spot) == (@at(spot) != other.at(spot)) }
+
   var spots = List<Spot>()
   for index, cell in @cells {
+    invariant every spot: Spot {
+      spots.has(spot) == (@at(spot) != other.at(spot) and index_of(spot) < index)
+    }
+
     if cell != other.cells[index] { spots.push(spot_of(index)) }
   }
 

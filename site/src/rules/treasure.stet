@@ -23,8 +23,18 @@ pub type Fate =
 
 pub data Treasure { kind: Kind, home: Spot, fate: Fate = :buried }
 
-pub fn Treasure.disc(self) -> Disc { Disc { center: @home, reach: @kind.reach } }
-pub fn Treasure.cave(self) -> Disc { Disc { center: @home, reach: @kind.cave_reach } }
+// The claims on what touches a treasure, and where it fits, all go by this.
+pub fn Treasure.disc(self) -> Disc {
+  claim result.center == @home and result.reach == @kind.reach
+
+  Disc { center: @home, reach: @kind.reach }
+}
+
+pub fn Treasure.cave(self) -> Disc {
+  claim result.center == @home and result.reach > @kind.reach
+
+  Disc { center: @home, reach: @kind.cave_reach }
+}
 
 pub spec fn place_of(treasure: Treasure) -> Spot {
   match treasure.fate {
