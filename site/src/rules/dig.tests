@@ -94,3 +94,8 @@ test "a drop that never runs out of chalk spends every last unit on it" {
   dig = finished(ball(:chalk, units: units))
   expect dig.drop.dissolved.chalk == units and dig.drop.wasted == 0
 }
+
+test "two treasures that share a shaft don't block each other" {
+  dig = finished(ball(:chalk, treasures: [at(:pearl, 7, -68), at(:pearl, -7, -68)]))
+  expect dig.recovered_count() == 2
+}

@@ -1,12 +1,36 @@
 import ../worlds/charted
 
+type ChartedIndex = Int where 0 <= it < 8
+
 test "the forecast is the start of what really happens" (throw: Throw) {
   set_time_limit(120s)
-  thirst = charted.recipes[3].level().planet
-  forecast = Forecast(thirst, throw)
-  var dig = Dig(thirst, throw)
+  expect_true_forecast(charted.recipes[3].level().planet, throw)
+}
+
+// Few random throws come near a cave, and these all do.
+test "so is that of a throw that nearly wins, on any charted planet" (
+  index: ChartedIndex,
+  miss: i8,
+) {
+  set_time_limit(120s)
+  recipe = charted.recipes[index]
+  stand = (recipe.solution.stand + miss % 16).floor_mod(360)
+  expect_true_forecast(recipe.level().planet, Throw { ..recipe.solution, stand })
+}
+
+fn expect_true_forecast(planet: Planet, throw: Throw) {
+  forecast = Forecast(planet, throw)
+  var dig = Dig(planet, throw)
   while dig.trail.size < forecast.trail.size { dig.advance() }
   expect dig.trail == forecast.trail
+
+  // It keeps back nothing that has happened by then.
+  for i, (_, outlook) in forecast.outlooks {
+    treasure = dig.treasures[i]
+    is_lost = treasure.fate == :lost
+    expect (outlook == :doomed) == is_lost
+    expect (outlook == :unreached) == not (is_lost or treasure.is_cave_open(dig.ground))
+  }
 
   dig.finish()
   for i, (_, outlook) in forecast.outlooks {
