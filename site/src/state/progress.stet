@@ -12,5 +12,8 @@ pub fn Progress.record(edit self, planet: Int, recovered: Size) {
   // Playing one planet, however badly, never costs the player a record.
   claim every other: Int { @best_on(other) >= old @best_on(other) }
 
+  // Nor does it earn one anywhere else.
+  claim every other: Int { other == planet or @best.get(other) == old @best.get(other) }
+
   if recovered > @best_on(planet) { @best[planet] = recovered }
 }

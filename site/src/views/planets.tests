@@ -63,3 +63,27 @@ test "a treasure that has come up counts, even if the dig is stopped before the 
   tab.click("Stop")
   expect tab.is_visible("Onion, best {count} of 5")
 }
+
+test "two tabs that dig at once keep each other's bests" {
+  set_time_limit(120s)
+  slow = open_game()
+  quick = open_game(address: "/?throw=3_45_50")
+  elsewhere = open_game(address: "/?planet=2&throw=70_-55_60")
+  for tab in [slow, quick, elsewhere] { tab.click("Throw the drop") }
+
+  // The worse haul from Pebble is recorded last.
+  for tab in [quick, elsewhere, slow] { tab.click("Skip to the end") }
+  slow.reload()
+  expect slow.is_visible("Pebble, best 2 of 2") and slow.is_visible("Dumpling, best 3 of 3")
+}
+
+test "bests that the published game saved are read, and an uncharted haul adds none" {
+  saved = `{"best":[[1,1],[8,5]]}`
+  tab = open_game(address: "/?planet=9&throw=103_-60_50")
+  tab.store(:local, "progress", saved)
+  tab.reload()
+  expect tab.is_visible("Pebble, best 1 of 2") and tab.is_visible("Onion, best 5 of 5")
+  throw_and_skip(tab)
+  expect remarks(tab) == ["Recovered", "Recovered", "Recovered"]
+  expect tab.stored(:local, "progress") == saved
+}
