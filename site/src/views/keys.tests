@@ -55,3 +55,9 @@ test "the keys do nothing behind the help, and Escape closes it" {
   tab.press("escape")
   expect not tab.is_visible(role(:dialog)) and dials(tab) == ["0°", "45°", "50%"]
 }
+
+test "the keys can't steer a dig, or throw it away" {
+  tab = open_game()
+  for key in ["space", "left", "d", "w"] { tab.press(key) }
+  expect dials(tab) == ["0°", "45°", "50%"] and tab.is_visible("Skip to the end")
+}

@@ -89,3 +89,14 @@ test "a cave that's only cracked floods, but its treasure can't get out" {
   throw_and_skip(tab)
   expect remarks(tab)[0] == "Passage too narrow"
 }
+
+test "a drop that's thrown clear of the planet boils away after two seconds, and all is wasted" {
+  tab = open_game(address: "/?planet=5&throw=0_-80_80")
+  tab.click("Throw the drop")
+  wait(1750ms)
+  expect status(tab) == "The drop is eating its way through." and ledger(tab)[0] == "6,500 units"
+  wait(750ms)
+  expect status(tab) == "With no rock to eat, the drop is boiling away."
+  wait(1s)
+  expect ledger(tab) == ["0 units", "6,500 wasted", "0 cells", "0 cells", "0 cells"]
+}

@@ -1,4 +1,4 @@
-import test_tabs { BrowserTab, becomes_true, wait }
+import test_tabs { BrowserTab, TestColor, becomes_true, wait }
 import ../probes { color_at, is_ruby_red, open_game, remarks, throw_and_skip }
 import ../rules/dig { Dig, Mark }
 import ../rules/flight { Throw, nearest_spot }
@@ -52,4 +52,17 @@ test "a rising treasure is drawn on its passage, as far along as it has had time
   // It rises 50 cells a second, and a frame here is a quarter of a second.
   seen = route.find_where(spot => is_ruby_red(color_at(tab, "figures", spot.x, spot.y))) else 0
   expect 35 <= seen <= 65
+}
+
+test "a cave that will open has a green ring, and one that will only crack an amber one" {
+  (address, color) = each(
+    ("/?throw=0_45_50", TestColor { r: 141, g: 240, b: 60, a: 255 }),
+    ("/?throw=353_45_50", TestColor { r: 255, g: 176, b: 32, a: 255 }),
+  )
+  [ruby, pearl] = charted.recipes[0].level().planet.treasures else panic("Pebble has two treasures")
+  tab = open_game(address: address)
+  expect color_at(tab, "figures", ruby.home.x + 8, ruby.home.y + 2) == color
+
+  // The forecast doesn't reach the pearl.
+  expect color_at(tab, "figures", pearl.home.x - 7, pearl.home.y - 2).a < 255
 }
