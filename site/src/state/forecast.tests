@@ -23,13 +23,24 @@ fn expect_true_forecast(planet: Planet, throw: Throw) {
   var dig = Dig(planet, throw)
   while dig.trail.size < forecast.trail.size { dig.advance() }
   expect dig.trail == forecast.trail
+  expect dig.drop.units <= planet.units / 5 or dig.trail.size == 2400
+  expect dig.phase == :falling
 
-  // It keeps back nothing that has happened by then.
+  // It keeps back nothing that has happened by then, and judges the tunnels as if they were
+  // flooded.
+  drowned = Ground(spot => match dig.ground.at(spot) {
+    :hollow | :water => :water
+    :sky => :sky
+    else => :chalk
+  })
+
   for i, (_, outlook) in forecast.outlooks {
     treasure = dig.treasures[i]
     is_lost = treasure.fate == :lost
     expect (outlook == :doomed) == is_lost
     expect (outlook == :unreached) == not (is_lost or treasure.is_cave_open(dig.ground))
+    expect (outlook == :opened)
+      == (not is_lost and passage.find(drowned, treasure.disc()) is not none)
   }
 
   dig.finish()
