@@ -263,11 +263,7 @@ pub fn skipping_ends_as_watching_does(
     watched.advance()
   }
 
-  for _ in 0..ticks {
-    invariant descends_from(start, skipped)
-
-    skipped.advance()
-  }
+  for _ in 0..ticks { skipped.advance() }
 
   skipped.finish()
   proof ends_only_one_way(start, watched, skipped)

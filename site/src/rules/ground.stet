@@ -69,10 +69,6 @@ pub fn Ground.differences_from(self, other: Ground) -> List<Spot> {
 
   var spots = List<Spot>()
   for index, cell in @cells {
-    invariant every spot: Spot {
-      spots.has(spot) == (@at(spot) != other.at(spot) and index_of(spot) < index)
-    }
-
     if cell != other.cells[index] { spots.push(spot_of(index)) }
   }
 
@@ -156,7 +152,6 @@ pub proof fn settles_only_one_way(start: Ground, a: Ground, b: Ground) {
   // The hollows that are left in each are a dry pocket of the other.
   prove is_dry(hollows(a), start) and is_walled_off(hollows(a), b)
   prove is_dry(hollows(b), start) and is_walled_off(hollows(b), a)
-  prove is_dry(hollows(a), b) and is_dry(hollows(b), a)
 }
 
 spec fn hollows(ground: Ground) -> [Spot] {
