@@ -172,6 +172,8 @@ pub fn Dig.advance(edit self) {
   match @phase {
     :falling => {
       if @ticks % 14 == 0 { _ = @ground.seep() }
+
+      // The seep changed only water, so this is a tick that the dig could have taken without it.
       spec twin = self
       prove have_fallen_alike(old self, twin)
       @fall()

@@ -1,4 +1,5 @@
-// The proof that water makes no difference to the drop.
+// The proof that a dig has only one end, whether it's watched or skipped. Those differ in when the
+// water seeps, but water never affects the drop, and settles in the same cells either way.
 part of dig
 
 // `fall` as a plain function, which a claim can call.
@@ -44,6 +45,7 @@ spec fn could_land_as(dig: Dig, end: Dig) -> Bool {
   }
 }
 
+// By induction on the ticks that are left.
 proof fn lands_only_one_way(a: Dig, b: Dig, end_of_a: Dig, end_of_b: Dig) {
   require have_fallen_alike(a, b) and could_land_as(a, end_of_a) and could_land_as(b, end_of_b)
   decreases (a.drop.units, patience - a.idle_ticks)
@@ -68,12 +70,14 @@ proof fn lands_only_one_way(a: Dig, b: Dig, end_of_a: Dig, end_of_b: Dig) {
   }
 }
 
+// A step opens up no end that the dig couldn't have come to before it.
 spec fn stays_on_course(before: Dig, after: Dig) -> Bool {
   every end: Dig {
     if could_land_as(after, end) { could_land_as(before, end) }
   }
 }
 
+// What holds of a dig after any number of steps.
 spec fn descends_from(start: Dig, dig: Dig) -> Bool {
   stays_on_course(start, dig)
     and only_opens_and_floods(start.ground, dig.ground)
@@ -89,6 +93,8 @@ proof fn ends_only_one_way(start: Dig, a: Dig, b: Dig) {
 
   lands_only_one_way(start, start, a, b)
   ground.settles_only_one_way(start.ground, a.ground, b.ground)
+
+  // A passage in one dig is a passage in the other, so that treasure isn't stranded there.
   prove every i in 0..a.treasures.size {
     if a.treasures[i].fate is :recovered(route) {
       passage.is_passage(route, b.ground, b.treasures[i].disc())
