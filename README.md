@@ -20,23 +20,43 @@ There are eight charted planets, whose best hauls the browser remembers, and the
 
 ## The rules, and what's proved
 
-These are proved for every planet and every throw. The proofs don't rule out a panic, such as an overflow, which is guarded as the page runs.
+These are proved for every planet and every throw, of `Dig.advance` and `Dig.finish`, which the page calls. A rule about one tick is proved of `advance`, and a skip is proved to end as those ticks would.
 
 - **Each dissolved cell costs whole units:** 1 for chalk, 2 for clay and 5 for iron. The drop has paid for exactly as many cells of each rock as are missing from the ground, and its starting units equal those left, those paid and those wasted.
 - **The drop vanishes at zero.** It falls for just as long as it has units, never grows, and always vanishes in the end. Until then it dissolves all the rock that it covers, and no other.
+- **Units are wasted in only two ways.** The last few go if they're fewer than the cost of a cell that the drop covers, and that cell stays whole. And after 600 ticks in a row with no rock under it, the drop loses 25 units a tick. Any rock starts that count again.
 - **A treasure that the drop touches is lost,** for good, and none is lost in any other way. To touch is to share a cell. The drop moves a cell at a time, so it can't jump over one.
-- **Water spreads only from water,** into the hollows that share an edge with it, and fills all that it can reach before any treasure moves.
+- **Water spreads only from water,** in each tick into hollows that share an edge with it, and fills all that it can reach before any treasure moves. It never drains, and a dry pocket that's walled off by rock and sky stays dry.
+- **Water never affects the drop.** Two digs that differ only in their water fall the same way and pay the same.
 - **A treasure rises only along a connected, flooded passage that's wide enough.** It moves a cell at a time, with all of it in water or sky, along a route that ends in the sky. It's stranded only if there's no such route.
-- **Recording a haul never lowers a best.** Saving and loading the bests is only tested.
+- **The reason for a stranding fits the ground.** "Too narrow" means that the treasure lies in water. Otherwise it's "sealed" if its cave's wall is whole, and "no water" if that has a gap.
+- **Skipping ends as watching does,** at whatever tick you skip: with the same path, ledger, tunnels and water, and the same treasures recovered, lost and stranded.
+
+Three more are proved of the code around the dig.
+
+- **The hinted throw recovers every treasure that a planet has,** and an invented planet has at least two. This holds because a treasure is buried only after the whole dig has been played with it.
+- **A planet's number and a throw read back** from the text that's written for them in a link.
+- **Recording a haul never lowers a best,** and changes no other planet's.
+
+### Where the proofs stop
+
+- They're about calls that return. They don't rule out a panic, such as an overflow, which is checked as the page runs. The drop's fall is proved to end, but the flood, the rising and the search for a planet aren't.
+- They take as given how wide the drop is for its units, and how wide each treasure and cave is. Tests check those figures.
+- They count in ticks. That a tick is 1/300 of a second is tested.
+- They hold wherever the flight sends the drop, and say nothing of where that is.
+- None is about the page's own state, or what it draws.
 
 ## What's only tested
 
 - The drop's flight, which uses floats: gravity, the planet's spin, and that chalk slows it least and iron most.
-- That each planet can be won outright. A treasure is buried only after the whole dig has been played to check that one known throw still recovers them all. Tests repeat that for the eight charted planets and a sample of the others.
-- That the forecast agrees with the dig, and the reason that's given for a stranded treasure.
+- That a link goes on opening the same planet. Checksums pin the ground, the treasures and the hinted throw's tunnels for planets 1 to 110 and 99,999, and two links are replayed in Chromium. Another browser could round a sine differently.
+- That each charted planet has all of its treasures, and that caves start out sealed.
+- That a dig comes to an end, that a passage is a shortest one, and that a skipped treasure takes the route that a watched one does.
+- That the forecast agrees with the dig.
+- Saving and loading the bests, in one tab or several.
 - The page: its controls, links and figures, and the picture, which tests read back pixel by pixel at sample points.
 
-No test listens to the sound, or looks at the decoration, such as the sparks and trees.
+No test listens to the sound, looks at the decoration, such as the sparks and trees, or has the browser refuse to copy a link.
 
 ## Where the brief was silent
 
@@ -44,13 +64,13 @@ No test listens to the sound, or looks at the decoration, such as the sparks and
 - Each treasure lies in a small cave, so that the drop can reach it without touching it.
 - Treasures wait until the drop has gone and the water has settled. They then follow the shortest passage, even where it dips, and don't block each other.
 - A drop that can't afford a cell wastes its last few units on it, and the cell stays whole.
-- A drop that finds no rock for two seconds boils away, since it could otherwise swing in its own tunnel for ever. Those units are wasted too. Water doesn't slow it or cost it anything.
+- A drop that finds no rock for two seconds boils away, since it could otherwise swing in its own tunnel for ever. Those units are wasted too. The seconds are the dig's own, and a fall that lasts over ten of them is shown faster and faster. Water doesn't slow it or cost it anything.
 
 ## The code
 
 | In site/src | What's there |
 |-|-|
-| rules/ | The grid, the ground, the drop, passages and treasures, with their claims. dig.stet puts them together |
+| rules/ | The grid, the ground, the drop, passages and treasures, with their claims. dig.stet puts them together, and proofs/ has the longer proofs |
 | worlds/ | Geology, the charted and invented planets, and burying treasure |
 | state/ | What the page knows: the aim, the forecast, playback, progress and sound |
 | paint/ | The painters for the three canvases |
