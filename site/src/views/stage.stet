@@ -1,7 +1,7 @@
 // The picture of the planet, which is three canvases laid over each other.
 import browser
 import ../paint/openings
-import ../paint/pen { canvas_pixels, pen_for, wipe }
+import ../paint/pen { Pen, canvas_pixels, pen_for, wipe }
 import ../paint/rock
 import ../paint/scene
 import ../paint/scenery
@@ -19,36 +19,38 @@ pub view Stage() {
     on.pointerup={pointer.lift(event)}
     on.pointercancel={pointer.cancel(event)}
   >
-    <canvas
-      class="rock"
-      key={game.number}
-      width={canvas_pixels}
-      height={canvas_pixels}
-      on.mount={paint_rock(element)}
-    ></canvas>
-    <canvas
-      class="openings"
-      key={game.number}
-      width={canvas_pixels}
-      height={canvas_pixels}
-      on.mount={await follow_ground(element)}
-    ></canvas>
-    <canvas
-      class="figures"
-      width={canvas_pixels}
-      height={canvas_pixels}
-      on.mount={await animate(element)}
-    ></canvas>
+    <Canvas layer={:rock} key={game.number}/>
+    <Canvas layer={:openings} key={game.number}/>
+    <Canvas layer={:figures}/>
   </div>
 }
 
-fn paint_rock(canvas: HTMLCanvasElement) {
-  pen = pen_for(canvas) else return
-  rock.paint(pen, game.level.planet.ground, game.level.recipe.hue)
+type Layer = rock | openings | figures
+
+// A browser whose graphics restart wipes a canvas and resets its pen, so a new one takes its place.
+view Canvas(layer: Layer) {
+  var times_wiped = 0
+
+  fn paint(canvas: HTMLCanvasElement) {
+    canvas.on_contextrestored(_ => @times_wiped += 1)
+    pen = pen_for(canvas) else return
+    match layer {
+      :rock => rock.paint(pen, game.level.planet.ground, game.level.recipe.hue)
+      :openings => await follow_ground(pen)
+      :figures => await animate(pen)
+    }
+  }
+
+  <canvas
+    class={layer.name}
+    key={@times_wiped}
+    width={canvas_pixels}
+    height={canvas_pixels}
+    on.mount={await paint(element)}
+  ></canvas>
 }
 
-fn follow_ground(canvas: HTMLCanvasElement) {
-  pen = pen_for(canvas) else return
+fn follow_ground(pen: Pen) {
   var shown = openings.solid()
   loop {
     if game.ground != shown {
@@ -60,8 +62,7 @@ fn follow_ground(canvas: HTMLCanvasElement) {
   }
 }
 
-fn animate(canvas: HTMLCanvasElement) {
-  pen = pen_for(canvas) else return
+fn animate(pen: Pen) {
   loop {
     now = await Window.next_frame()
     seconds = if Window.matches_media("(prefers-reduced-motion: reduce)") {
