@@ -47,3 +47,13 @@ test "a second finger is ignored, and an interrupted drag is undone" {
   tab.cancel_touch()
   expect dials(tab) == ["0°", "45°", "50%"]
 }
+
+// If something takes the button's release, the browser says only that the capture is over.
+test "a drag ends even if its release is never heard" {
+  tab = open_game()
+  point_at(tab, 0.0, -61.0)
+  tab.pointer_down()
+  tab.fire_event(css(".stage"), "lostpointercapture")
+  point_at(tab, 30.0, 30.0)
+  expect dials(tab) == ["0°", "0°", "40%"]
+}
