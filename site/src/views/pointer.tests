@@ -57,3 +57,49 @@ test "a drag ends even if its release is never heard" {
   point_at(tab, 30.0, 30.0)
   expect dials(tab) == ["0°", "0°", "40%"]
 }
+
+type Ending = released | released_outside | canceled | capture_lost | thrown
+
+fn end_drag(tab: BrowserTab, ending: Ending) {
+  match ending {
+    :released => tab.pointer_up()
+    :released_outside => {
+      tab.point_at(css("h1"), 5.0, 5.0)
+      tab.pointer_up()
+    }
+    :canceled => tab.fire_event(css(".stage"), "pointercancel")
+    :capture_lost => tab.fire_event(css(".stage"), "lostpointercapture")
+    :thrown => for key in ["space", "escape"] { tab.press(key) }
+  }
+}
+
+test "the pointer changes the throw while a drag lasts, and not after it, however it ends" {
+  set_time_limit(120s)
+  ending = each(Ending.released, :released_outside, :canceled, :capture_lost, :thrown)
+
+  // A drag that starts on the planet aims, and one that starts in the sky walks.
+  (start_y, dragged) = each((20.0, "0° -45° 100%"), (100.0, "311° 45° 50%"))
+  tab = open_game()
+  point_at(tab, 20.0, start_y)
+  tab.pointer_down()
+  point_at(tab, -50.0, -43.0)
+  expect dials(tab).join(" ") == dragged
+
+  end_drag(tab, ending)
+  at_end = dials(tab)
+  point_at(tab, 30.0, 30.0)
+  expect dials(tab) == at_end
+}
+
+test "a finger's drag lasts until it's lifted, and the next finger starts another" {
+  tab = open_game(has_touch_screen: true)
+  for (from_y, x, y) in [(20.0, 0.0, -61.0), (100.0, -100.0, 0.0)] {
+    (from_left, from_top) = pixel_of(tab, 0.0, from_y)
+    (left, top) = pixel_of(tab, x, y)
+    tab.finger_down(css(".stage"), from_left, from_top)
+    tab.finger_move(css(".stage"), left, top)
+    tab.finger_up()
+  }
+
+  expect dials(tab) == ["270°", "0°", "40%"]
+}
