@@ -26,6 +26,7 @@ pub fn move(event: PointerEvent) {
   }
 }
 
+// The page may never hear a release, as when a menu takes it, so losing the pointer counts as one.
 pub fn lift(event: PointerEvent) {
   if @drag?.pointer == event.id { @drag = none }
 }

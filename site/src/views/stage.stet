@@ -18,6 +18,7 @@ pub view Stage() {
     on.pointermove={pointer.move(event)}
     on.pointerup={pointer.lift(event)}
     on.pointercancel={pointer.cancel(event)}
+    on.lostpointercapture={pointer.lift(event)}
   >
     <Canvas layer={:rock} key={game.number}/>
     <Canvas layer={:openings} key={game.number}/>
