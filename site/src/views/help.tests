@@ -1,5 +1,7 @@
 import test_tabs { BrowserTab, css }
 import ../probes { open_game, remarks, throw_and_skip }
+import ../state/forecast { Outlook }
+import ./wording
 
 with test_tabs
 
@@ -17,4 +19,12 @@ test "a winning throw can have amber rings, so the help says that the forecast i
   help = rules(tab)
   expect help.contains("The dots show only the start of the drop's path")
   expect help.contains("The rings look no further than the dots")
+}
+
+// The notebook's words are tested against real digs, so the help mustn't have its own.
+test "the help explains every ring in the notebook's words" {
+  help = rules(open_game())
+  for outlook in Outlook.all.filter(outlook => outlook != :unreached) {
+    expect help.contains(wording.about_outlook(outlook).text.lower_ascii())
+  }
 }
