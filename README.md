@@ -12,7 +12,7 @@ It's a web page written in Stet, and drawn on 2D canvases. Stet's pages are expe
 ## How to play
 
 - **Aim** by dragging on the planet, and walk by dragging in the sky. The three sliders do the same, and so do ← →, A and D, and W and S.
-- **Read the forecast.** The dots show the start of the drop's path. A green ring is a cave that will open, an amber one will only crack, and a red cross is a treasure that will be hit. The forecast stops before the drop does, and says nothing about water.
+- **Read the forecast.** The dots show the start of the drop's path. A green ring is a cave that will open, an amber one is only cracked so far, and a red cross is a treasure that will be hit. The forecast stops before the drop does, which may yet widen a crack or hit a treasure, and it says nothing about water.
 - **Throw** with the button or Space. Each throw starts from an untouched planet, and the last one's path stays as a thin line to aim by.
 - **Hint** tells you one of a winning throw's three numbers at a time.
 

@@ -39,7 +39,7 @@ view Rules() {
   <ol>
     <li>
       <strong>"Aim. "</strong>
-      "Drag on the planet to aim, and in the sky to walk. The dots show most of the drop's path, but not its end."
+      "Drag on the planet to aim, and in the sky to walk. The dots show only the start of the drop's path."
     </li>
     <li>
       <strong>"Mind the cost. "</strong>
@@ -47,7 +47,7 @@ view Rules() {
     </li>
     <li>
       <strong>"Nick the caves. "</strong>
-      "A treasure that the drop touches is lost. A green ring means that a cave will open, an amber one that it will only crack, and a red cross that its treasure will be hit."
+      "A treasure that the drop touches is lost. A green ring means that its cave will open, an amber one that there's only a crack so far, and a red cross that the drop will hit it. The rings look no further than the dots, so the drop may yet widen a crack or hit a treasure."
     </li>
     <li>
       <strong>"Strike water. "</strong>
