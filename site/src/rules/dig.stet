@@ -6,7 +6,7 @@ import ./ground {
   Cell, Ground, differ_only_in_water, is_about_to_flood, keeps_pockets_dry, only_opens_and_floods,
 }
 import ./passage { has_room }
-import ./treasure { Treasure, is_fair, place_of }
+import ./treasure { Treasure, is_fair, place_of, steps_left }
 
 part proofs/dig
 
@@ -239,13 +239,24 @@ pub fn Dig.finish_falling(edit self) {
   }
 }
 
-// Skips to the end, which is the same as `advance` would come to.
+// Skips to the end, which is the same as `advance` would come to. Every dig has one, since hollows
+// and the steps of a passage both run out.
 pub fn Dig.finish(edit self) {
+  claim terminates
   claim @phase == :over
 
   @finish_falling()
-  while @phase == :flooding { @flood() }
-  while @phase == :rising { @float() }
+  while @phase == :flooding {
+    decreases (Int(@phase == :flooding), @ground.count(:hollow))
+
+    @flood()
+  }
+
+  while @phase == :rising {
+    decreases (Int(@phase == :rising), @treasures.sum(steps_left))
+
+    @float()
+  }
 }
 
 // The player may skip at any tick, or never, and the dig comes to the same end. Nothing calls this:
@@ -297,6 +308,7 @@ fn Dig.flood(edit self) {
 
 fn Dig.float(edit self) {
   proved require @phase == :rising
+  claim @phase == :over or @treasures.sum(steps_left) < old @treasures.sum(steps_left)
 
   @treasures = @treasures.map(treasure => treasure.after_rising())
   if not @treasures.any(treasure => treasure.fate is :rising(_, _)) { @phase = :over }

@@ -151,6 +151,7 @@ pub fn Ground.seep(edit self) -> Bool {
   }
 
   claim not result == every spot: Spot { not is_about_to_flood(old self, spot) }
+  claim if result { @count(:hollow) < old @count(:hollow) }
 
   flooding = @shore.filter(spot => @at(spot) == :hollow and @has_water_beside(spot))
   @shore = flood(edit @cells, flooding)
@@ -170,6 +171,9 @@ fn flood(edit cells: Cells, hollows: [Spot]) -> List<Spot> {
     }
   }
 
+  claim hollows.is_empty()
+    or cells.count(cell => cell == :hollow) < (old cells).count(cell => cell == :hollow)
+
   claim every spot in hollows {
     every other: Spot {
       if share_an_edge(spot, other) { result.has(other) }
@@ -177,7 +181,13 @@ fn flood(edit cells: Cells, hollows: [Spot]) -> List<Spot> {
   }
 
   var beside = List<Spot>()
-  for hollow in hollows {
+  for done, hollow in hollows {
+    invariant if done == 0 {
+      cells == old cells
+    } else {
+      cells.count(cell => cell == :hollow) < (old cells).count(cell => cell == :hollow)
+    }
+
     // A hollow may be listed twice, and its neighbors would then multiply with each seep.
     if cell_at(cells, hollow) == :water { continue }
     cells[index_of(hollow)] = :water

@@ -1,6 +1,8 @@
 // Finds a treasure's way to the surface.
 import ./grid { Disc, Spot, is_inside, share_an_edge }
-import ./ground { Ground }
+import ./ground { Ground, extent }
+
+part proofs/passage
 
 // Whether all of a treasure would be in water or in the open sky, if it were centered on `center`.
 pub spec fn has_room(ground: Ground, treasure: Disc, center: Spot) -> Bool {
@@ -34,15 +36,24 @@ pub fn find(ground: Ground, treasure: Disc) -> List<Spot>? {
   var came_from = Map<Spot, Spot>(), queue: List<Spot> = [treasure.center], next = 0
   came_from[treasure.center] = treasure.center
   while next < queue.size {
+    decreases queue.size - next + unreached(came_from)
     invariant came_from.has(treasure.center) and leads_back(came_from, ground, treasure)
+    invariant has_no_circle(came_from, treasure.center)
     invariant every spot: Spot { came_from.has(spot) == queue.has(spot) }
     invariant every i in 0..next { is_explored(queue[i], came_from, ground, treasure) }
 
     here = queue[next]
     if ground.at(here) == :sky { return trace_back(here, came_from, ground, treasure) }
+    spec spots_in_all = queue.size + unreached(came_from)
     for neighbor in here.neighbors() {
+      invariant queue.size + unreached(came_from) == spots_in_all
+      invariant came_from.has(here) and leads_back(came_from, ground, treasure)
+      invariant has_no_circle(came_from, treasure.center)
+
       if came_from.has(neighbor) or not fits(ground, treasure, neighbor) { continue }
+      spec before = came_from
       came_from[neighbor] = here
+      proof reaches_one_more(before, came_from, neighbor)
       queue.push(neighbor)
     }
 
@@ -78,10 +89,12 @@ fn trace_back(
   proved require came_from.has(exit)
     and ground.at(exit) == :sky
     and leads_back(came_from, ground, treasure)
+    and has_no_circle(came_from, treasure.center)
   claim is_passage(result, ground, treasure)
 
   var route: List<Spot> = [exit], here = exit
   while here != treasure.center {
+    decreases came_from.position(here) else 0
     invariant route.size > 0 and route[0] == exit and route[route.size - 1] == here
     invariant every i in 0..route.size { came_from.has(route[i]) }
     invariant every i in 1..route.size { share_an_edge(route[i], route[i - 1]) }

@@ -108,6 +108,10 @@ pub fn Treasure.after_flood(self, ground: Ground) -> Treasure {
   Treasure { ..self, fate: :rising(route, 0) }
 }
 
+pub spec fn steps_left(treasure: Treasure) -> Int {
+  if treasure.fate is :rising(route, step) { max(route.size - step, 1) } else { 0 }
+}
+
 pub fn Treasure.after_rising(self) -> Treasure {
   :rising(route, step) = @fate else return self
   Treasure {
