@@ -4,10 +4,19 @@ A chemist has made a liquid that no bottle can hold, and has taken up mining. Th
 
 It's a web page written in Stet, and drawn on 2D canvases. Stet's pages are experimental, and this one has been tried only in Chromium.
 
-    stet run --watch    # serves it at http://127.0.0.1:8080, with Node 22.15 or later
-    stet test           # runs the tests, for which the page needs Chromium
-    stet prove          # proves the claims
-    stet release        # writes the site to site/dist
+    stet run --watch       # serves it at http://127.0.0.1:8080, with Node 22.15 or later
+    stet test --scripts    # runs the tests, for which the page needs Chromium
+    stet prove             # proves the claims
+    stet release           # writes the site to site/dist
+
+## Open questions for the owner
+
+The brief doesn't settle these. A change to 2 or 3 could change how shared links play.
+
+1. **Should the page remember a throw?** Only bests are saved. A reload or a change of planet forgets the throw, and Back doesn't return to the last uncharted planet. A click on Stop that comes just too late lands on Next planet, which forgets it too. The address could follow the throw instead, with a step of history for each planet.
+2. **Should a drop boil in the open sky?** Boiling is there to end a drop that's caught in its own tunnel, but on a fast-spinning planet it also takes about one throw in fifty in the air. `?planet=5&throw=46_-75_82` loses 1,850 of its 6,500 units before it lands, and a few throws leave the picture. It could boil only underground, with a longer limit in the sky.
+3. **Should a treasure sink on its way up?** It takes the shortest passage, and on the planets that were sampled, 20 to 40% of recovered treasures first go over 15 cells deeper. If it could only rise, many throws would win less.
+4. **Should a drop that seems to brush a treasure destroy it?** To touch is to share a cell, and both are drawn a little larger than their cells. So the picture can show them overlapping by a cell and a half, with the treasure unharmed. They could be drawn smaller.
 
 ## How to play
 
@@ -30,7 +39,7 @@ These are proved for every planet and every throw, of `Dig.advance` and `Dig.fin
 - **Water never affects the drop.** Two digs that differ only in their water fall the same way and pay the same.
 - **A treasure rises only along a connected, flooded passage that's wide enough.** It moves a cell at a time, with all of it in water or sky, along a route that ends in the sky. It's stranded only if there's no such route.
 - **The reason for a stranding fits the ground.** "Too narrow" means that the treasure lies in water. Otherwise it's "sealed" if its cave's wall is whole, and "no water" if that has a gap.
-- **Skipping ends as watching does,** at whatever tick you skip: with the same path, ledger, tunnels and water, and the same treasures recovered, lost and stranded.
+- **A skip always comes to an end, and ends as watching does,** at whatever tick you skip: with the same path, ledger, tunnels and water, and the same treasures recovered, lost and stranded.
 
 Three more are proved of the code around the dig.
 
@@ -40,7 +49,7 @@ Three more are proved of the code around the dig.
 
 ### Where the proofs stop
 
-- They're about calls that return. They don't rule out a panic, such as an overflow, which is checked as the page runs. The drop's fall is proved to end, but the flood, the rising and the search for a planet aren't.
+- They're about calls that return. They don't rule out a panic, such as an overflow, which is checked as the page runs. A skipped dig is proved to end, but a watched one and the search for a planet aren't.
 - They take as given how wide the drop is for its units, and how wide each treasure and cave is. Tests check those figures.
 - They count in ticks. That a tick is 1/300 of a second is tested.
 - They hold wherever the flight sends the drop, and say nothing of where that is.
@@ -48,15 +57,16 @@ Three more are proved of the code around the dig.
 
 ## What's only tested
 
-- The drop's flight, which uses floats: gravity, the planet's spin, and that chalk slows it least and iron most.
-- That a link goes on opening the same planet. Checksums pin the ground, the treasures and the hinted throw's tunnels for planets 1 to 110 and 99,999, and two links are replayed in Chromium. Another browser could round a sine differently.
+- The drop's flight, which uses floats: gravity, the planet's spin, that chalk slows it least and iron most, and that the drop is drawn where it eats.
+- That a link goes on opening the same planet. Checksums pin the ground, the treasures and the hinted throw's tunnels for planets 1 to 110 and 99,999, and two links are replayed in Chromium. The page works out its own sines, so it doesn't depend on how a browser rounds them.
 - That each charted planet has all of its treasures, and that caves start out sealed.
-- That a dig comes to an end, that a passage is a shortest one, and that a skipped treasure takes the route that a watched one does.
+- That a watched dig comes to an end, that a passage is a shortest one, and that a skipped treasure takes the route that a watched one does.
 - That the forecast agrees with the dig.
 - Saving and loading the bests, in one tab or several.
 - The page: its controls, links and figures, and the picture, which tests read back pixel by pixel at sample points.
+- That the picture comes back if the browser wipes its canvases, and that a link is shown if it can't be copied. A page test can't cause those, so the scripts in test/ do.
 
-No test listens to the sound, looks at the decoration, such as the sparks and trees, or has the browser refuse to copy a link.
+No test listens to the sound, or looks at the decoration, such as the sparks and trees.
 
 ## Where the brief was silent
 
