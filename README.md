@@ -9,15 +9,6 @@ It's a web page written in Stet, and drawn on 2D canvases. Stet's pages are expe
     stet prove             # proves the claims
     stet release           # writes the site to site/dist
 
-## Open questions for the owner
-
-The brief doesn't settle these. A change to 2 or 3 could change how shared links play.
-
-1. **Should the page remember a throw?** Only bests are saved. A reload or a change of planet forgets the throw, and Back doesn't return to the last uncharted planet. A click on Stop that comes just too late lands on Next planet, which forgets it too. The address could follow the throw instead, with a step of history for each planet.
-2. **Should a drop boil in the open sky?** Boiling is there to end a drop that's caught in its own tunnel, but on a fast-spinning planet it also takes about one throw in fifty in the air. `?planet=5&throw=46_-75_82` loses 1,850 of its 6,500 units before it lands, and a few throws leave the picture. It could boil only underground, with a longer limit in the sky.
-3. **Should a treasure sink on its way up?** It takes the shortest passage, and on the planets that were sampled, 20 to 40% of recovered treasures first go over 15 cells deeper. If it could only rise, many throws would win less.
-4. **Should a drop that seems to brush a treasure destroy it?** To touch is to share a cell, and both are drawn a little larger than their cells. So the picture can show them overlapping by a cell and a half, with the treasure unharmed. They could be drawn smaller.
-
 ## How to play
 
 - **Aim** by dragging on the planet, and walk by dragging in the sky. The three sliders do the same, and so do ← →, A and D, and W and S.
@@ -72,9 +63,10 @@ No test listens to the sound, or looks at the decoration, such as the sparks and
 
 - Groundwater lies in springs, which you can see. Tunnels stay dry unless the drop cuts into one.
 - Each treasure lies in a small cave, so that the drop can reach it without touching it.
-- Treasures wait until the drop has gone and the water has settled. They then follow the shortest passage, even where it dips, and don't block each other.
+- To touch is to share a cell. The drop and the treasures are drawn a little larger than their cells, so a near miss goes in the player's favor.
+- Treasures wait until the drop has gone and the water has settled. Each then takes the shortest passage, even where it dips, and they don't block each other.
 - A drop that can't afford a cell wastes its last few units on it, and the cell stays whole.
-- A drop that finds no rock for two seconds boils away, since it could otherwise swing in its own tunnel for ever. Those units are wasted too. The seconds are the dig's own, and a fall that lasts over ten of them is shown faster and faster. Water doesn't slow it or cost it anything.
+- A drop that finds no rock for two seconds boils away, since it could otherwise swing in its own tunnel for ever. It boils in the open sky too, since some throws never land. Those units are wasted too. The seconds are the dig's own, and a fall that lasts over ten of them is shown faster and faster. Water doesn't slow it or cost it anything.
 
 ## The code
 

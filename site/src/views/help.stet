@@ -43,7 +43,7 @@ view Rules() {
     </li>
     <li>
       <strong>"Mind the cost. "</strong>
-      "Each cell that dissolves costs the drop whole units, so it shrinks, and at zero it vanishes. Chalk is cheapest and slows it least, and iron is dearest and slows it most."
+      "Each cell that dissolves costs the drop whole units, so it shrinks, and at zero it vanishes. Chalk is cheapest and slows it least, and iron is dearest and slows it most. A drop boils away if it finds no rock for two seconds, even in the open sky."
     </li>
     <li>
       <strong>"Nick the caves. "</strong>

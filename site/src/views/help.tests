@@ -28,3 +28,7 @@ test "the help explains every ring in the notebook's words" {
     expect help.contains(wording.about_outlook(outlook).text.lower_ascii())
   }
 }
+
+test "the help says when a drop boils away" {
+  expect rules(open_game()).contains("A drop boils away if it finds no rock for two seconds")
+}

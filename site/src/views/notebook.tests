@@ -100,3 +100,9 @@ test "a drop that's thrown clear of the planet boils away after two seconds, and
   wait(1s)
   expect ledger(tab) == ["0 units", "6,500 wasted", "0 cells", "0 cells", "0 cells"]
 }
+
+test "a drop that's slow to land boils on the way, and digs with what's left" {
+  tab = open_game(address: "/?planet=5&throw=46_-75_82")
+  throw_and_skip(tab)
+  expect ledger(tab) == ["0 units", "6,446 wasted", "54 cells", "0 cells", "0 cells"]
+}
