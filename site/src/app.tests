@@ -1,30 +1,10 @@
-import test_tabs { BrowserTab, TestColor, css, wait }
-import ./probes { color_at, is_ruby_red, looks_like, open_game, throw_and_skip }
+import test_tabs { TestColor, css, wait }
+import ./probes { color_at, expect_picture_of, is_ruby_red, looks_like, open_game, throw_and_skip }
 import ./rules/dig { Dig }
 import ./rules/flight { Throw, bearing, nearest_spot }
-import ./rules/grid { Disc, Spot }
-import ./rules/ground { Ground }
 import ./worlds/charted
 
 with test_tabs
-
-// Compares the picture with a ground, at a lattice of cells that are away from any edge.
-fn expect_picture_of(tab: BrowserTab, ground: Ground) {
-  var compared = 0
-  for y in -78..=78 by 13 {
-    for x in -78..=78 by 13 {
-      cell = ground.at(Spot { x, y })
-      if (Disc { center: Spot { x, y }, reach: 5 }).spots().any(spot => ground.at(spot) != cell) {
-        continue
-      }
-
-      expect (x, y, looks_like(tab, x, y)) == (x, y, cell.name)
-      compared += 1
-    }
-  }
-
-  expect compared > 80
-}
 
 test "the picture shows the planet, then the tunnels that were dug, and then the planet again" {
   set_time_limit(120s)

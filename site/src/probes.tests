@@ -2,6 +2,8 @@
 import test_tabs { BrowserTab, TestColor, css, open_blank_tab, wait }
 import ./paint/pen { half_view }
 import ./rules/flight { Throw }
+import ./rules/grid { Disc, Spot }
+import ./rules/ground { Ground }
 
 // Painting is most of a test's time, so the tab gets few frames.
 pub fn open_game(address: Str = "/", has_touch_screen: Bool = false) -> BrowserTab {
@@ -18,6 +20,11 @@ pub fn open_game(address: Str = "/", has_touch_screen: Bool = false) -> BrowserT
 pub fn pixel_of(tab: BrowserTab, x: F64, y: F64) -> (F64, F64) {
   scale = tab.bounding_box(css(".stage")).width / (2.0 * half_view)
   ((x + half_view) * scale, (y + half_view) * scale)
+}
+
+pub fn point_at(tab: BrowserTab, x: F64, y: F64) {
+  (left, top) = pixel_of(tab, x, y)
+  tab.point_at(css(".stage"), left, top)
 }
 
 pub fn color_at(tab: BrowserTab, canvas: Str, x: Int, y: Int) -> TestColor {
@@ -45,6 +52,24 @@ pub fn looks_like(tab: BrowserTab, x: Int, y: Int) -> Str {
   } else {
     "iron"
   }
+}
+
+// Compares the picture with a ground, at a lattice of cells that are away from any edge.
+pub fn expect_picture_of(tab: BrowserTab, ground: Ground) {
+  var compared = 0
+  for y in -78..=78 by 13 {
+    for x in -78..=78 by 13 {
+      cell = ground.at(Spot { x, y })
+      if (Disc { center: Spot { x, y }, reach: 5 }).spots().any(spot => ground.at(spot) != cell) {
+        continue
+      }
+
+      expect (x, y, looks_like(tab, x, y)) == (x, y, cell.name)
+      compared += 1
+    }
+  }
+
+  expect compared > 80
 }
 
 pub fn dials(tab: BrowserTab) -> List<Text> { tab.texts(css(".dial .reading")) }

@@ -1,12 +1,7 @@
 import test_tabs { BrowserTab, css, wait }
-import ../probes { color_at, dials, open_game, pixel_of }
+import ../probes { color_at, dials, open_game, pixel_of, point_at }
 
 with test_tabs
-
-fn point_at(tab: BrowserTab, x: F64, y: F64) {
-  (left, top) = pixel_of(tab, x, y)
-  tab.point_at(css(".stage"), left, top)
-}
 
 test "a drag on the planet aims, and the pointer is ignored once it's lifted" {
   tab = open_game()
