@@ -85,3 +85,42 @@ test "a long drag ends up in the address, and adds no steps" {
   tab.back()
   expect showing(tab) == "Pebble 0° 45° 50%"
 }
+
+test "a step that's taken straight after a long drag is there at once, for Back" {
+  set_time_limit(4m)
+  tab = open_game()
+  tab.click("Dumpling, best 0 of 3")
+  drag_about(tab, 8)
+  tab.click("Thirst, best 0 of 3")
+  tab.back()
+  wait(1s)
+  expect showing(tab) == "Dumpling 0° 0° 40%"
+  tab.forward()
+  expect showing(tab) == "Thirst 0° 45° 50%"
+}
+
+test "a change just before Back stays with its own planet" {
+  set_time_limit(120s)
+  tab = open_game()
+  tab.click("Dumpling, best 0 of 3")
+  for _ in 0..3 { tab.press("w") }
+  tab.back()
+  wait(1s)
+  expect showing(tab) == "Pebble 0° 45° 50%" and tab.address() == "/?planet=1&throw=0_45_50"
+  tab.click("Dumpling, best 0 of 3")
+  expect showing(tab) == "Dumpling 0° 45° 53%"
+}
+
+test "Back ends a drag, which would otherwise change another planet's throw" {
+  set_time_limit(120s)
+  dragged = css(each(".stage", "#strength"))
+  tab = open_game(address: "/?throw=10_20_30")
+  tab.click("Dumpling, best 0 of 3")
+  tab.point_at(dragged, 100.0, 8.0)
+  tab.pointer_down()
+  expect showing(tab) != "Dumpling 0° 45° 50%"
+  tab.back()
+  tab.point_at(dragged, 120.0, 8.0)
+  tab.pointer_up()
+  expect showing(tab) == "Pebble 10° 20° 30%" and tab.value("Strength") == "30"
+}

@@ -1,0 +1,176 @@
+// Plays generated journeys on the page, beside a plain model of what the player should get.
+import test_tabs { BrowserTab, css, wait }
+import ./probes { color_at, dials, open_game, point_at, remarks, status }
+import ./rules/flight { Throw, nearest_spot }
+import ./worlds/atlas { PlanetNumber }
+import ./worlds/charted
+
+with test_tabs
+
+// With only three planets, a journey often comes back to one.
+type Nearby = Int where 1 <= it <= 3
+type Way = key | button | slider | drag | hint
+
+type Move =
+  | aim(Way)
+  | aim_and_visit(Way, Nearby)
+  | visit(Nearby)
+  | roll_dice
+  | start_dig
+  | win_and_go_on
+  | back
+  | forward
+  | reload
+
+type Journey = List<Move> where 12 <= it.size <= 16
+
+const untouched = Throw { stand: 0, angle: 45, strength: 50 }
+
+data Step { planet: PlanetNumber, throw: Throw }
+
+type Model {
+  steps: List<Step> = [Step { planet: 1, throw: untouched }],
+  at: Size = 0,
+  left_with: Map<Int, Throw> = Map(),
+  bests: Map<Int, Int> = Map(),
+  has_hints: Bool = false,
+}
+
+fn Model.now(self) -> Step { @steps[@at] }
+
+fn Model.go_to(edit self, at: Size) {
+  @left_with[@now().planet] = @now().throw
+  @has_hints = false
+  @at = at
+}
+
+fn Model.visit(edit self, planet: PlanetNumber) {
+  if planet == @now().planet { return }
+  @steps.truncate(@at + 1)
+  @steps.push(Step { planet, throw: @left_with.get(planet) else untouched })
+  @go_to(@at + 1)
+}
+
+// Other tests check what each way does to a throw, so the model takes the new one from the dials.
+fn Model.aim(edit self, tab: BrowserTab, way: Way) {
+  tab.press("escape")
+  for strength in [20, 80] {
+    match way {
+      :key => tab.press("w")
+      :button => tab.click("Decrease position")
+      :slider => tab.type("Strength", "{strength}")
+      :hint => tab.click("Hint")
+      :drag => {
+        point_at(tab, 10.0, F64(strength - 80))
+        tab.pointer_down()
+        tab.pointer_up()
+      }
+    }
+  }
+
+  @has_hints = @has_hints or way == :hint
+  @steps[@at].throw = sliders(tab)
+}
+
+fn Model.play(edit self, tab: BrowserTab, move: Move) {
+  if move is :back | :forward | :reload { @expect_address(tab) }
+  match move {
+    :aim(way) => @aim(tab, way)
+    :aim_and_visit(way, planet) => {
+      @aim(tab, way)
+      @play(tab, :visit(planet))
+    }
+    :visit(planet) => {
+      tab.click(css(".orb:nth-child({planet})"))
+      @visit(planet)
+    }
+    :roll_dice => {
+      tab.click("An uncharted planet")
+      @visit(number_in(tab.texts(css("hgroup p"))[0]))
+    }
+    :start_dig => {
+      tab.press("escape")
+      tab.click("Throw the drop")
+    }
+    :win_and_go_on => {
+      for key in ["escape", "h", "h", "h"] { tab.press(key) }
+      @steps[@at].throw = sliders(tab)
+      for _ in 0..2 { tab.press_in(css("#go"), "space") }
+      @bests[@now().planet] = remarks(tab).size
+      wait(1s)
+      tab.click("Next planet")
+      @visit(@now().planet % 99_999 + 1)
+    }
+    :back if @at > 0 => {
+      tab.back()
+      @go_to(@at - 1)
+    }
+    :forward if @at + 1 < @steps.size => {
+      tab.forward()
+      @go_to(@at + 1)
+    }
+    :back | :forward => {}
+    :reload => {
+      tab.reload()
+      @left_with = Map()
+      @has_hints = false
+    }
+  }
+}
+
+fn number_in(text: Str) -> Int {
+  text.bytes.filter(byte => byte.is_digit()).utf8_lossy().to_int() else panic("there's no number")
+}
+
+fn sliders(tab: BrowserTab) -> Throw {
+  readings = ["Position", "Angle", "Strength"].filter_map(label => tab.value(label).to_int())
+  Throw { stand: readings[0], angle: readings[1], strength: readings[2] }
+}
+
+fn Model.expect_address(self, tab: BrowserTab) {
+  Step { planet, throw } = @now()
+  wait(1s)
+  expect tab.address() == "/?planet={planet}&throw={throw.stand}_{throw.angle}_{throw.strength}"
+}
+
+fn Model.expect_page(self, tab: BrowserTab) {
+  Step { planet, throw } = @now()
+  if planet <= 8 {
+    expect tab.texts(css("h2")) == [charted.recipes[planet - 1].name]
+  } else {
+    expect number_in(tab.texts(css("hgroup p"))[0]) == planet
+  }
+
+  expect dials(tab) == ["{throw.stand}°", "{throw.angle}°", "{throw.strength}%"]
+  expect sliders(tab) == throw
+  expect status(tab).starts_with("The chemist's notes") == (@has_hints and tab.is_visible("Hint"))
+}
+
+test "on any journey, the page and its address have the planet and the throw that they should" (
+  journey: Journey,
+) {
+  set_time_limit(5m)
+  tab = open_game(address: "/?planet=1&throw=0_45_50")
+  var model = Model {}
+  for move in journey {
+    was_at = model.at
+    model.play(tab, move)
+    model.expect_page(tab)
+    if model.at != was_at or move == :reload {
+      wait(250ms)
+      hand = nearest_spot(model.now().throw.hand())
+      expect tab.is_visible("Throw the drop") and color_at(tab, "figures", hand.x, hand.y).g == 255
+    }
+  }
+
+  // Going all the way back shows any step that's missing, extra or out of date.
+  while model.at > 0 {
+    model.play(tab, :back)
+    model.expect_page(tab)
+  }
+
+  for index, recipe in charted.recipes {
+    best = model.bests.get(index + 1) else 0
+    expect tab.is_visible("{recipe.name}, best {best} of {recipe.treasures.size}")
+  }
+}
