@@ -18,6 +18,14 @@ It's a web page written in Stet, and drawn on 2D canvases. Stet's pages are expe
 
 There are eight charted planets, whose best hauls the browser remembers, and the dice invent more. The link button copies a planet and a throw for a friend.
 
+## The address and the history
+
+- Within a second of a change to the throw, the address names the planet and the throw, as the link button writes them. Aiming, hints and throwing add no steps to the browser's history.
+- Going to another planet, by its button, the dice or Next planet, adds one step. The step that's left keeps the throw that was on the dials.
+- Back, Forward and a reload open the planet and the throw in the address, ready to aim, so they may miss a change that's less than a second old. A dig that's under way is dropped, as it is by Stop. A planet that can't be read is Pebble, and a throw that can't be read is 0°, 45°, 50%.
+- Until the page is reloaded or closed, going to a planet by a button gives the throw that it was last left with, even if it was left by Back or Forward. One that hasn't been visited starts at 0°, 45°, 50%.
+- A change of planet ends any drag, and starts the hints and the last path's line afresh.
+
 ## The rules, and what's proved
 
 These are proved for every planet and every throw, of `Dig.advance` and `Dig.finish`, which the page calls. A rule about one tick is proved of `advance`, and a skip is proved to end as those ticks would.
@@ -55,7 +63,8 @@ Three more are proved of the code around the dig.
 - That the forecast agrees with the dig.
 - Saving and loading the bests, in one tab or several.
 - The page: its controls, links and figures, and the picture, which tests read back pixel by pixel at sample points.
-- That the picture comes back if the browser wipes its canvases, and that a link is shown if it can't be copied. A page test can't cause those, so the scripts in test/ do.
+- The address, the history and each planet's remembered throw, for which shuffled journeys are played beside a model. They also check that a haul counts only where it was dug.
+- That the picture comes back if the browser wipes its canvases, that a link is shown if it can't be copied, and that Back from another page drops the dig. A page test can't cause those, so the scripts in test/ do.
 
 No test listens to the sound, or looks at the decoration, such as the sparks and trees.
 

@@ -1,4 +1,5 @@
 // Plays generated journeys on the page, beside a plain model of what the player should get.
+import random
 import test_tabs { BrowserTab, css, wait }
 import ./probes { color_at, dials, open_game, point_at, remarks, status }
 import ./rules/flight { Throw, nearest_spot }
@@ -22,7 +23,18 @@ type Move =
   | forward
   | reload
 
-type Journey = List<Move> where 12 <= it.size <= 16
+// A journey is slow, so there are only a few, and each has every kind of move in its own order.
+fn journey(seed: Int) -> List<Move> {
+  var rng = random.new(seed)
+  var moves: List<Move> = [:roll_dice, :win_and_go_on, :reload, :reload]
+  for way in Way.all {
+    moves.extend([:aim(way), :aim_and_visit(way, 1 + rng.below(3)), :visit(1 + rng.below(3))])
+    moves.extend([:start_dig, :back, :back, :forward])
+  }
+
+  rng.shuffle(edit moves)
+  moves
+}
 
 const untouched = Throw { stand: 0, angle: 45, strength: 50 }
 
@@ -146,13 +158,12 @@ fn Model.expect_page(self, tab: BrowserTab) {
   expect status(tab).starts_with("The chemist's notes") == (@has_hints and tab.is_visible("Hint"))
 }
 
-test "on any journey, the page and its address have the planet and the throw that they should" (
-  journey: Journey,
-) {
+test "on any journey, the page and its address have the planet and the throw that they should" {
   set_time_limit(5m)
+  moves = journey(each(1..=4))
   tab = open_game(address: "/?planet=1&throw=0_45_50")
   var model = Model {}
-  for move in journey {
+  for move in moves {
     was_at = model.at
     model.play(tab, move)
     model.expect_page(tab)

@@ -5,6 +5,7 @@ import fs from "node:fs";
 import http from "node:http";
 import os from "node:os";
 import path from "node:path";
+import { setTimeout as sleep } from "node:timers/promises";
 
 const contentTypes = {
   ".css": "text/css",
@@ -75,6 +76,19 @@ async function openTab(send, origin) {
       await send("Page.navigate", { url: origin + address }, sessionId);
       while (!await run(() => document.querySelector(".stage") !== null)) await waitForFrames();
       await waitForFrames();
+    },
+
+    // Goes back to another document. Until that's showing, there may be no page to ask.
+    async back() {
+      const { currentIndex, entries } = await send("Page.getNavigationHistory", {}, sessionId);
+      const { id, url } = entries[currentIndex - 1];
+      await send("Page.navigateToHistoryEntry", { entryId: id }, sessionId);
+      for (let tries = 0; tries < 300; tries++) {
+        await sleep(100);
+        if (await run(() => location.href).catch(() => "") === url) return waitForFrames();
+      }
+
+      throw new Error(`Back didn't reach ${url}.`);
     },
 
     // Presses the first button whose label starts this way.

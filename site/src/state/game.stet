@@ -1,4 +1,5 @@
 // The planet that's being played, the throw, and the dig that it starts.
+import browser
 import router
 import storage
 import ../rules/dig { Mark, Phase }
@@ -15,11 +16,18 @@ import ./sound
 
 const first_throw = Throw { stand: 0, angle: 45, strength: 50 }
 
+// If the address changes much more often than this, the router holds changes back, even a new step.
+// A quick Back would then skip a planet.
+const address_pause = 400ms
+
 pub live progress = storage.slot("progress", Progress {})
 
-pub var number: PlanetNumber = link.read_planet(router.query("planet")) else 1
+pub var number: PlanetNumber = planet_in_address()
 pub live level = atlas.level(@number)
-pub var throw = link.read_throw(router.query("throw")) else first_throw
+pub var throw = throw_in_address()
+
+// The throw that each planet was last left with.
+var left_with = Map<PlanetNumber, Throw>()
 
 // This is none while the player is aiming.
 pub var playback: Playback? = none
@@ -36,14 +44,44 @@ pub live phase: Phase? = @playback?.dig.phase
 pub live recovered = @playback?.dig.recovered_count() else 0
 pub live is_digging = @phase is some(phase) and phase != :over
 
+fn planet_in_address() -> PlanetNumber { link.read_planet(router.query("planet")) else 1 }
+fn throw_in_address() -> Throw { link.read_throw(router.query("throw")) else first_throw }
+
+// Goes to a planet, as a new step in the browser's history.
 pub fn visit(planet: PlanetNumber) {
   if planet == @number { return }
-  @number = planet
-  @throw = first_throw
-  @playback = none
-  @ghost = []
-  @hints = 0
-  router.replace("?planet={planet}")
+  router.replace(link.query(@number, @throw))
+  open(planet, @left_with.get(planet) else first_throw)
+  router.step(link.query(@number, @throw))
+}
+
+// The dig goes as the planet changes, so that its haul can't count for another.
+fn open(planet: PlanetNumber, new_throw: Throw) {
+  aim_again()
+  if planet != @number {
+    @left_with[@number] = @throw
+    @number = planet
+    @ghost = []
+    @hints = 0
+  }
+
+  @throw = new_throw
+}
+
+task follow_history {
+  window.on_popstate(_ => open(planet_in_address(), throw_in_address()))
+
+  // Back from another page may wake this one just as it was left, in the middle of a dig.
+  window.on_pageshow(event => if event.persisted { open(planet_in_address(), throw_in_address()) })
+}
+
+action update_address() {
+  skip if running
+
+  while throw_in_address() != @throw {
+    router.replace(link.query(@number, @throw))
+    await sleep(address_pause)
+  }
 }
 
 // A dig that's under way can't be steered. One that's over is cleared away.
@@ -51,6 +89,7 @@ pub fn aim(new_throw: Throw) {
   if @is_digging { return }
   aim_again()
   @throw = new_throw
+  update_address()
 }
 
 pub fn turn(dial: Dial, steps: Int) { aim(dial.set(@throw, dial.reading(@throw) + steps)) }

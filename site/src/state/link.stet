@@ -7,6 +7,10 @@ pub fn read_planet(text: Str?) -> PlanetNumber? { PlanetNumber.of(try (try text)
 
 pub fn write_throw(throw: Throw) -> Text { "{throw.stand}_{throw.angle}_{throw.strength}" }
 
+pub fn query(planet: PlanetNumber, throw: Throw) -> Href {
+  "?planet={planet}&throw={write_throw(throw)}"
+}
+
 // Whatever is written in a link is read back as it was.
 pub proof fn links_read_back(planet: PlanetNumber, throw: Throw) {
   claim read_planet("{planet}") == planet

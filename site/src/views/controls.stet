@@ -6,7 +6,8 @@ import ../worlds/atlas { PlanetNumber }
 
 pub view Controls() {
   <div class="controls">
-    for dial in Dial.all { <Slider dial={dial}/> }
+    // Each planet gets new sliders, so that one that's held through Back or Forward is let go.
+    for dial in Dial.all { <Slider dial={dial} key={game.number}/> }
     <div class="buttons">
       // It stays one button throughout, so that it keeps the focus and Space goes on working.
       <button id="go" class="primary" on.click={press_go(event)}>{@go_label}</button>

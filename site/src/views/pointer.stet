@@ -44,6 +44,13 @@ task let_go_when_thrown {
   @drag = none
 }
 
+// So does Back or Forward, or the drag would go on to change another planet's throw.
+task let_go_when_planet_changes {
+  restart on game.number
+
+  @drag = none
+}
+
 fn point_of(event: PointerEvent) -> Vector {
   vec2(event.x / event.width - 0.5, event.y / event.height - 0.5) * (2.0 * half_view)
 }

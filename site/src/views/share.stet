@@ -19,7 +19,7 @@ pub view ShareButton() {
 action copy_link() {
   skip if running
 
-  query = "?planet={game.number}&throw={link.write_throw(game.throw)}"
+  query = link.query(game.number, game.throw)
   address = "{window.location.origin}{window.location.pathname}{query}"
   if await Clipboard.write(address) {
     toasts.show("Copied a link to this throw.", kind: :success)
