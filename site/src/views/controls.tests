@@ -1,4 +1,4 @@
-import test_tabs { css, wait }
+import test_tabs { BoundingBox, BrowserTab, becomes_true, css, wait }
 import ../probes { dials, open_game, status, throw_and_skip }
 
 with test_tabs
@@ -50,4 +50,24 @@ test "each hint sets one more dial, and three make a perfect throw" {
 
   tab.click("Next planet")
   expect status(tab).starts_with("Drag on the planet")
+}
+
+fn click_at(tab: BrowserTab, box: BoundingBox, share_across: F64) {
+  row = tab.bounding_box(css(".buttons"))
+  tab.point_at(css(".buttons"), box.x + share_across * box.width - row.x, box.y + 20.0 - row.y)
+  tab.pointer_down()
+  tab.pointer_up()
+}
+
+test "a click on Stop that comes a moment late doesn't leave the planet" {
+  set_time_limit(120s)
+  (delay, planet) = each((250ms, "Pebble"), (1s, "Dumpling"))
+  tab = open_game()
+  tab.click("Throw the drop")
+  stop_box = tab.bounding_box("Stop")
+  expect becomes_true(30s, () => status(tab) == "You recovered 1 of 2 treasures.")
+  wait(delay)
+  click_at(tab, stop_box, 0.5)
+  wait(1s)
+  expect tab.texts(css("h2")) == [planet]
 }
