@@ -71,3 +71,23 @@ test "a click on Stop that comes a moment late doesn't leave the planet" {
   wait(1s)
   expect tab.texts(css("h2")) == [planet]
 }
+
+test "no click where Stop was leaves the planet for half a second, after any dig on any screen" {
+  set_time_limit(120s)
+  (width, height) = each((1280, 800), (390, 800))
+
+  // These recover none, one and all of the treasures.
+  tab = open_game(address: each("/?planet=4&throw=58_50_55", "/", "/?throw=3_45_50"))
+  planet = tab.texts(css("h2"))
+  tab.resize(width, height)
+  for (delay, share_across) in [(0ms, 0.1), (250ms, 0.9), (480ms, 0.5)] {
+    for key in ["escape", "space"] { tab.press(key) }
+    stop_box = tab.bounding_box("Stop")
+    tab.press("space")
+    expect tab.is_visible("Aim again")
+    wait(delay)
+    click_at(tab, stop_box, share_across)
+    wait(750ms)
+    expect tab.texts(css("h2")) == planet
+  }
+}
