@@ -25,6 +25,7 @@ There are eight charted planets, whose best hauls the browser remembers, and the
 - Back, Forward and a reload open the planet and the throw in the address, ready to aim, so they may miss a change that's less than a second old. A dig that's under way is dropped, as it is by Stop. A planet that can't be read is Pebble, and a throw that can't be read is 0°, 45°, 50%.
 - Until the page is reloaded or closed, going to a planet by a button gives the throw that it was last left with, even if it was left by Back or Forward. One that hasn't been visited starts at 0°, 45°, 50%.
 - A change of planet ends any drag, and starts the hints and the last path's line afresh.
+- Next planet appears where Stop was, so it does nothing for half a second after a dig ends.
 
 ## The rules, and what's proved
 

@@ -16,7 +16,7 @@ pub view Controls() {
       } else if game.is_digging {
         <button on.click={stop()}>"Stop"</button>
       } else if game.recovered > 0 {
-        <button on.click={visit(atlas.after(game.number))}>"Next planet"</button>
+        <NextPlanetButton/>
       }
     </div>
   </div>
@@ -43,6 +43,20 @@ fn stop() {
 pub fn visit(planet: PlanetNumber) {
   game.visit(planet)
   Window.focus("go")
+}
+
+// This appears where Stop was, so a click in its first half second was meant for that.
+view NextPlanetButton() {
+  var is_ready = false
+
+  task get_ready {
+    await sleep(500ms)
+    @is_ready = true
+  }
+
+  <button on.click={if @is_ready { visit(atlas.after(game.number)) }}>
+    "Next planet"
+  </button>
 }
 
 view Slider(dial: Dial) {

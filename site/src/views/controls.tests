@@ -48,6 +48,7 @@ test "each hint sets one more dial, and three make a perfect throw" {
   throw_and_skip(tab)
   expect status(tab) == "A perfect throw! You recovered every treasure."
 
+  wait(1s)
   tab.click("Next planet")
   expect status(tab).starts_with("Drag on the planet")
 }
