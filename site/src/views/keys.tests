@@ -1,5 +1,5 @@
-import test_tabs { css, role, wait }
-import ../probes { dials, open_game, pixel_of }
+import test_tabs { BrowserTab, css, role, wait }
+import ../probes { dials, open_game, pixel_of, remarks, status }
 
 with test_tabs
 
@@ -60,4 +60,40 @@ test "the keys can't steer a dig, or throw it away" {
   tab = open_game()
   for key in ["space", "left", "d", "w"] { tab.press(key) }
   expect dials(tab) == ["0°", "45°", "50%"] and tab.is_visible("Skip to the end")
+}
+
+test "Space throws after a click on Hint, and takes no second hint" {
+  tab = open_game()
+  tab.click("Hint")
+  tab.press("space")
+  expect tab.texts(css("#go")) == ["Skip to the end"] and dials(tab) == ["3°", "45°", "50%"]
+  tab.press("space")
+  expect remarks(tab) == ["Recovered", "Recovered"]
+  tab.click("Aim again")
+  expect status(tab) == "The chemist's notes say: position 3°."
+}
+
+test "Space throws after a click on a dial's button, and doesn't turn the dial again" {
+  tab = open_game()
+  tab.click("Increase angle")
+  tab.press("space")
+  expect dials(tab) == ["0°", "46°", "50%"] and tab.texts(css("#go")) == ["Skip to the end"]
+}
+
+fn tab_to(tab: BrowserTab, target: Str) {
+  for _ in 0..60 {
+    tab.press("tab")
+    if tab.is_focused(target) { return }
+  }
+
+  panic("Tab never reached it")
+}
+
+test "Hint keeps Space if it was reached by Tab" {
+  tab = open_game()
+  tab_to(tab, "Hint")
+  tab.press("space")
+  expect status(tab) == "The chemist's notes say: position 3°."
+  tab.press("space")
+  expect status(tab) == "The chemist's notes say: position 3°, angle 45°."
 }
