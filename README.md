@@ -15,6 +15,7 @@ It's a web page written in Stet, and drawn on 2D canvases. Stet's pages are expe
 - **Read the forecast.** The dots show the start of the drop's path. A green ring is a cave that will open, an amber one is only cracked so far, and a red cross is a treasure that will be hit. The forecast stops before the drop does, which may yet widen a crack or hit a treasure, and it says nothing about water.
 - **Throw** with the button or Space. Each throw starts from an untouched planet, and the last one's path stays as a thin line to aim by.
 - **Hint** tells you one of a winning throw's three numbers at a time.
+- **Space** throws, skips or aims again, even after a click or a tap on a button, which passes the focus to the button that throws. A button that's reached by Tab keeps Space, and the keys do nothing behind the help.
 
 There are eight charted planets, whose best hauls the browser remembers, and the dice invent more. The link button copies a planet and a throw for a friend.
 

@@ -7,6 +7,13 @@ import ./keys
 pub view HelpButton() {
   var is_open = false
 
+  // If a key opened the help, its button gets the focus back as it closes.
+  fn close(event: PointerEvent) {
+    @is_open = false
+    await next_draw()
+    if event.click_count > 0 { keys.free_space() }
+  }
+
   <button
     class="ghost icon"
     aria-label="How to play"
@@ -19,7 +26,7 @@ pub view HelpButton() {
     <dialog.Dialog class="help" aria-label="How to play" on.close={@is_open = false}>
       <header>
         <h2>"How to play"</h2>
-        <button class="ghost icon" aria-label="Close" on.click={@is_open = false}>
+        <button class="ghost icon" aria-label="Close" on.click={await close(event)}>
           <Icon name={icons.x}/>
         </button>
       </header>

@@ -37,3 +37,15 @@ fn is_for_focused_control(event: KeyEvent) -> Bool {
   tag = document.active_element?.tag_name else ""
   (tag == "BUTTON" and event.key == " ") or (tag == "INPUT" and event.key.starts_with("Arrow"))
 }
+
+// This hears a click before its button does, so the help doesn't give the focus back to its own.
+task follow_clicks {
+  // A click that's made by a key has a `detail` of 0.
+  document.on_click(event => if event.detail > 0 { free_space() }, capture: true)
+}
+
+// A button that has the focus would keep Space, so this passes it to the one that throws.
+pub fn free_space() {
+  if document.active_element?.tag_name != "BUTTON" { return }
+  if document.get_element_by_id("go") is some(go) { go.focus(prevent_scroll: true) }
+}

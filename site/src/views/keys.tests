@@ -113,8 +113,10 @@ test "Space goes on with the game after a click or a tap on any button, at any s
   is_by_finger = each(false, true)
   stage = each(0..3)
   tab = open_game(has_touch_screen: is_by_finger)
-  for index in 0..tab.count(css("button")) {
-    tab.visit("/")
+
+  // The planets' buttons come last this way, so there's a haul when Next planet is needed.
+  for index in reverse 0..tab.count(css("button")) {
+    tab.press("escape")
     for _ in 0..stage { tab.press("space") }
 
     // This button would keep Space, if the click left the focus where it was.
