@@ -66,7 +66,7 @@ Three more are proved of the code around the dig.
 - Saving and loading the bests, in one tab or several.
 - The page: its controls, links and figures, and the picture, which tests read back pixel by pixel at sample points.
 - The address, the history and each planet's remembered throw, for which shuffled journeys are played beside a model. They also check that a haul counts only where it was dug.
-- That the picture comes back if the browser wipes its canvases, that a link is shown if it can't be copied, and that Back from another page drops the dig. A page test can't cause those, so the scripts in test/ do.
+- That the picture comes back if the browser wipes its canvases, that a link is shown if it can't be copied, that Back from another page drops the dig, and that a quick Back after busy aiming skips no planet. A page test can't cause those, so the scripts in test/ do.
 
 No test listens to the sound, or looks at the decoration, such as the sparks and trees.
 
