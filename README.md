@@ -12,14 +12,36 @@ It's a web page written in Stet, and drawn on 2D canvases. Stet's pages are expe
 ## How to play
 
 - **Aim** by dragging on the planet, and walk by dragging in the sky. The three sliders do the same, and so do ← →, A and D, and W and S.
-- **Read the forecast.** The dots show the start of the drop's path. A green ring is a cave that will open, an amber one is only cracked so far, and a red cross is a treasure that will be hit. The forecast stops before the drop does, which may yet widen a crack or hit a treasure, and it says nothing about water.
+- **Read the forecast.** The dots show the start of the drop's path. A green ring is a cave that will open and flood. A dashed violet one will open, but the tunnels so far and the dotted path join it to no water. An amber one is only cracked so far, and a red cross is a treasure that will be hit. The forecast stops before the drop does, which may yet strike water, widen a crack or hit a treasure.
+- **Treasures of one kind are numbered,** in the notebook's order, there and in the picture.
 - **Throw** with the button or Space. Each throw starts from an untouched planet, and the last one's path stays as a thin line to aim by.
 - **Hint** tells you one of a winning throw's three numbers at a time.
 - **Space** throws, skips or aims again, even after a click or a tap on a button, which passes the focus to the button that throws. A button that's reached by Tab keeps Space, and the keys do nothing behind the help.
 
 There are eight charted planets, whose best hauls the browser remembers, and the dice invent more. The link button copies a planet and a throw for a friend.
 
-## The address and the history
+That's free play. Neither it nor an expedition changes the other's records.
+
+## Expeditions
+
+- **The Expedition button** resumes the unfinished expedition, or begins a random one. Expedition N, from 9 to 99,995, visits planets N to N+4 in order, with no hints. The purse starts at 200 coins.
+- **A fourth dial,** or Q and E, sets the drop's size, from 1,000 to 12,000 units by 500s. Each 100 units cost a coin, paid on throwing. Each planet starts at 0°, 45°, 50% and 5,000 units. The size falls to what the purse can afford once a dig's treasures are sold, and doesn't rise again by itself.
+- **A treasure is sold as it surfaces:** a pearl for 40, a ruby for 60 and an ammonite for 100. These planets have no crowns.
+- **Each drop meets the tunnels and water that earlier ones left,** and so does the forecast. A stranded treasure may yet rise, or be hit. A lost or sold one is gone, though the others keep their numbers. Once none is left, no drop can be bought there.
+- **A throw is final.** There's no Stop, and Escape skips to the end. Reloading or leaving mid-dig counts as skipping.
+- **Fly on** leaves the planet for good, between digs, and asks first if treasure remains.
+- **The expedition ends** on leaving the fifth planet, or when a dig ends with under 10 coins. The summary gives each visited planet's drops, spending and sales, the final purse and the best so far, and offers the same expedition afresh or a new one. An abandoned expedition has no final purse.
+- **The browser keeps one expedition and the best purse.** A reload, or a return from free play, shows what was left: the planet with its dials, the end of the last dig, or the summary. Tabs share it. A tab that has missed a throw, a flight or a new expedition catches up, and what was pressed in it does nothing.
+- **Its address and link are `?expedition=N`.** That opens the kept expedition if it's N, and otherwise begins N, asking before it abandons an unfinished one. Declining opens the kept one, at its own address. An unreadable N gives free play.
+- **Entering from free play adds one step to the history,** and so does leaving. Throwing and flying on add none. An expedition that's begun from the summary takes over the finished one's step.
+
+These must always hold:
+
+- The purse is 200, less the drops thrown, plus the treasures sold, and is never negative. No treasure is sold twice.
+- Within an expedition nothing is undone, whatever is pressed or reloaded: no rock returns, no water drains, and no lost treasure comes back.
+- Every rule of a dig holds for later drops as for the first.
+
+## The address and the history in free play
 
 - Within a second of a change to the throw, the address names the planet and the throw, as the link button writes them. Aiming, hints and throwing add no steps to the browser's history.
 - Going to another planet, by its button, the dice or Next planet, adds one step. The step that's left keeps the throw that was on the dials.
