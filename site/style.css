@@ -84,6 +84,7 @@ main {
 .remark { margin-inline-start: auto; font-size: 0.85rem; }
 .tone-plain { color: var(--muted-foreground); }
 .tone-good { color: var(--solvent); }
+.tone-dry { color: #d2a6ff; }
 .tone-warning { color: #ffc86b; }
 .tone-bad { color: #ff8b96; }
 

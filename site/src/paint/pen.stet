@@ -29,6 +29,15 @@ pub fn trace_circle(pen: Pen, center: Vector, radius: F64) {
   pen.arc(center.x, center.y, radius, 0, tau)
 }
 
+// The same circle, as eight dashes.
+pub fn trace_dashes(pen: Pen, center: Vector, radius: F64) {
+  for dash in 0..8 {
+    start = tau * F64(dash) / 8.0
+    pen.move_to(center.x + radius * start.cos(), center.y + radius * start.sin())
+    pen.arc(center.x, center.y, radius, start, start + tau / 18.0)
+  }
+}
+
 pub fn trace_cross(pen: Pen, center: Vector, radius: F64) {
   arm = 0.7 * radius
   pen.move_to(center.x - arm, center.y - arm)

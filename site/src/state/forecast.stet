@@ -7,8 +7,9 @@ import ../rules/treasure { Treasure }
 
 const most_ticks = 2400
 
-// A cave is `cracked` if the way out of it is still too narrow for its treasure.
-pub type Outlook = unreached | cracked | opened | doomed
+// A cave is `cracked` if the way out of it is still too narrow for its treasure, and `dry` if
+// that's wide enough but joins it to no water.
+pub type Outlook = unreached | cracked | dry | opened | doomed
 
 pub data Forecast { trail: List<Mark>, outlooks: List<(Treasure, Outlook)> }
 
@@ -21,17 +22,21 @@ pub fn Forecast.new(planet: Planet, throw: Throw) -> Forecast {
     dig.fall()
   }
 
-  // Only the width of the tunnels is in question here, so suppose that they'll all flood.
+  var settled = copy dig.ground
+  while settled.seep() {}
+
+  // To judge the width of a tunnel that's dry, suppose that it will flood.
   flooded =
     Ground(spot => if dig.ground.at(spot) == :hollow { :water } else { dig.ground.at(spot) })
   Forecast {
     trail: dig.trail,
-    outlooks: dig.treasures.map(treasure => (treasure, outlook_for(treasure, flooded))),
+    outlooks: dig.treasures.map(treasure => (treasure, outlook_for(treasure, settled, flooded))),
   }
 }
 
-fn outlook_for(treasure: Treasure, flooded: Ground) -> Outlook {
+fn outlook_for(treasure: Treasure, settled: Ground, flooded: Ground) -> Outlook {
   if treasure.fate == :lost { return :doomed }
   if not treasure.is_cave_open(flooded) { return :unreached }
-  if passage.find(flooded, treasure.disc()) is none { :cracked } else { :opened }
+  if passage.find(flooded, treasure.disc()) is none { return :cracked }
+  if settled.at(treasure.home) == :water { :opened } else { :dry }
 }

@@ -1,3 +1,4 @@
+import ../rules/grid { Spot }
 import ../worlds/charted
 
 type ChartedIndex = Int where 0 <= it < 8
@@ -16,6 +17,22 @@ test "so is that of a throw that nearly wins, on any charted planet" (
   recipe = charted.recipes[index]
   stand = (recipe.solution.stand + miss % 16).floor_mod(360)
   expect_true_forecast(recipe.level().planet, Throw { ..recipe.solution, stand })
+}
+
+// This walks out from the cave, where the forecast lets the water in.
+fn is_joined_to_water(start: Spot, ground: Ground) -> Bool {
+  var seen = Set.of([start]), waiting: List<Spot> = [start]
+  while waiting.pop() is some(spot) {
+    if ground.at(spot) == :water { return true }
+    for other in spot.neighbors() {
+      if ground.at(other) is :hollow | :water and not seen.has(other) {
+        seen.add(other)
+        waiting.push(other)
+      }
+    }
+  }
+
+  false
 }
 
 fn expect_true_forecast(planet: Planet, throw: Throw) {
@@ -39,15 +56,19 @@ fn expect_true_forecast(planet: Planet, throw: Throw) {
     is_lost = treasure.fate == :lost
     expect (outlook == :doomed) == is_lost
     expect (outlook == :unreached) == not (is_lost or treasure.is_cave_open(dig.ground))
-    expect (outlook == :opened)
+    expect (outlook is :opened | :dry)
       == (not is_lost and passage.find(drowned, treasure.disc()) is not none)
+    if outlook is :opened | :dry {
+      expect (outlook == :opened) == is_joined_to_water(treasure.home, dig.ground)
+    }
   }
 
   dig.finish()
   for i, (_, outlook) in forecast.outlooks {
     if outlook == :doomed { expect dig.treasures[i].fate == :lost }
     if outlook == :cracked { expect dig.treasures[i].fate != :stranded(:sealed) }
-    if outlook == :opened {
+    if outlook == :opened { expect dig.treasures[i].fate is :recovered(_) | :lost }
+    if outlook == :dry {
       expect dig.treasures[i].fate is :recovered(_) | :lost | :stranded(:dry)
     }
   }

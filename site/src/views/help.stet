@@ -54,7 +54,7 @@ view Rules() {
     </li>
     <li>
       <strong>"Nick the caves. "</strong>
-      "A treasure that the drop touches is lost. A green ring means that its cave will open, an amber one that there's only a crack so far, and a red cross that the drop will hit it. The rings look no further than the dots, so the drop may yet widen a crack or hit a treasure."
+      "A treasure that the drop touches is lost. A green ring means that its cave will open and flood, and a dashed violet one “will open, no water so far”. An amber one means that there's only a crack so far, and a red cross that the drop will hit it. The rings look no further than the dots, so the drop may yet strike water, widen a crack or hit a treasure."
     </li>
     <li>
       <strong>"Strike water. "</strong>

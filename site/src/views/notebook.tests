@@ -106,3 +106,13 @@ test "a drop that's slow to land boils on the way, and digs with what's left" {
   throw_and_skip(tab)
   expect ledger(tab) == ["0 units", "6,446 wasted", "54 cells", "0 cells", "0 cells"]
 }
+
+test "in free play, a throw eats the same each time that it's thrown" {
+  tab = open_game(address: "/?planet=1&throw=0_45_50")
+  for _ in 0..2 {
+    expect remarks(tab)[0] == "Its cave will open"
+    throw_and_skip(tab)
+    expect ledger(tab)[2..] == ["1,521 cells", "1,824 cells", "466 cells"]
+    tab.click("Aim again")
+  }
+}

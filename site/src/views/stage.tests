@@ -1,7 +1,7 @@
-import test_tabs { BrowserTab, TestColor, becomes_true, wait }
-import ../probes { color_at, is_ruby_red, open_game, remarks, throw_and_skip }
+import test_tabs { BrowserTab, TestColor, becomes_true, css, wait }
+import ../probes { color_at, is_ruby_red, open_game, pixel_of, remarks, throw_and_skip }
 import ../rules/dig { Dig, Mark }
-import ../rules/flight { Throw, nearest_spot }
+import ../rules/flight { Throw, bearing, center_of, nearest_spot }
 import ../rules/grid { Disc }
 import ../worlds/charted
 
@@ -65,4 +65,21 @@ test "a cave that will open has a green ring, and one that will only crack an am
 
   // The forecast doesn't reach the pearl.
   expect color_at(tab, "figures", pearl.home.x - 7, pearl.home.y - 2).a < 255
+}
+
+test "a cave that will open with no water has a dashed violet ring, and no green one" {
+  tab = open_game(address: "/?planet=6&throw=250_-58_62")
+  for index in [0, 2] {
+    expect remarks(tab)[index] == "Will open, no water so far"
+    treasure = charted.recipes[5].level().planet.treasures[index]
+    radius = F64(treasure.kind.cave_reach).sqrt() + 1.2
+    ring = List.filled_by(32, step => {
+      point = center_of(treasure.home) + bearing(11.25 * F64(step)) * radius
+      (left, top) = pixel_of(tab, point.x, point.y)
+      tab.color_at(css("canvas.figures"), left, top)
+    })
+
+    expect 12 <= ring.count(color => color == TestColor { r: 178, g: 102, b: 255, a: 255 }) <= 24
+    expect not ring.has(TestColor { r: 141, g: 240, b: 60, a: 255 })
+  }
 }

@@ -5,13 +5,14 @@ import ../rules/treasure { Fate }
 import ../state/aim { Dial }
 import ../state/forecast { Outlook }
 
-pub type Tone = plain | good | warning | bad
+pub type Tone = plain | good | dry | warning | bad
 pub data Remark { text: Text, tone: Tone }
 
 pub fn about_outlook(outlook: Outlook) -> Remark {
   match outlook {
     :unreached => Remark { text: "Buried", tone: :plain }
     :cracked => Remark { text: "Only a crack so far", tone: :warning }
+    :dry => Remark { text: "Will open, no water so far", tone: :dry }
     :opened => Remark { text: "Its cave will open", tone: :good }
     :doomed => Remark { text: "The drop will hit it", tone: :bad }
   }
