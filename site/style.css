@@ -79,9 +79,13 @@ main {
 
 .treasures { display: grid; gap: 0.3rem; margin: 0; list-style: none; }
 .treasures li { display: flex; align-items: center; gap: 0.55rem; margin: 0; }
+.treasures .name { flex: none; }
 .treasures small { color: var(--muted-foreground); }
+.treasures small::before { content: "· "; }
 .jewel { flex: none; width: 1.25rem; }
-.remark { margin-inline-start: auto; font-size: 0.85rem; }
+
+/* A remark that wraps takes no more height, so that the dials stay still as it changes. */
+.remark { margin-block: -0.25rem; margin-inline-start: auto; font-size: 0.85rem; line-height: 0.95; text-align: end; }
 .tone-plain { color: var(--muted-foreground); }
 .tone-good { color: var(--solvent); }
 .tone-dry { color: #d2a6ff; }

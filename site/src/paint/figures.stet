@@ -57,6 +57,24 @@ pub fn jewel(pen: Pen, kind: Kind, position: Vector, seconds: F64, zoom: F64 = 1
   pen.restore()
 }
 
+// A treasure's number, if it has one, on a tag above and to the right of it.
+pub fn number_tag(pen: Pen, treasure: Treasure, position: Vector, all: [Treasure]) {
+  number = treasure.number_among(all) else return
+  center = position + vec2(0.7, -0.7) * (radius_of(treasure.kind.reach) + 4.6)
+  fill_circle(pen, center, 3.7, "#1b1424")
+  fill_circle(pen, center, 3.3, "#ffffff")
+
+  // A browser may refuse a font that's only a few pixels high, so this one is scaled down.
+  pen.save()
+  pen.translate(center.x, center.y)
+  pen.scale(0.1, 0.1)
+  pen.font = "bold 60px sans-serif"
+  pen.text_align = :center
+  pen.fill_style = "#1b1424"
+  pen.fill_text("{number}", 0, 21)
+  pen.restore()
+}
+
 fn fill_shapes(pen: Pen, shapes: [Shape]) {
   for shape in shapes {
     pen.fill_style = shape.color

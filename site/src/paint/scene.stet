@@ -1,4 +1,5 @@
-// Puts together everything that moves, for one frame. `seconds` drives what's only decoration.
+// Puts together everything that moves, for one frame. `seconds` drives what's only decoration,
+// and `all` is the treasures that the planet began with, by which they're numbered.
 import browser
 import ../rules/drop { reach_for }
 import ../rules/dig { Mark, Planet }
@@ -19,6 +20,7 @@ const solvent_hue = 88
 pub fn aiming(
   pen: Pen,
   planet: Planet,
+  all: [Treasure],
   throw: Throw,
   forecast: Forecast,
   ghost: [Mark],
@@ -31,6 +33,7 @@ pub fn aiming(
   for (treasure, outlook) in forecast.outlooks {
     plan.outlook(pen, treasure, outlook)
     figures.jewel(pen, treasure.kind, center_of(treasure.home), seconds)
+    figures.number_tag(pen, treasure, center_of(treasure.home), all)
   }
 
   plan.arrow(pen, throw)
@@ -38,7 +41,7 @@ pub fn aiming(
   figures.chemist(pen, throw)
 }
 
-pub fn digging(pen: Pen, playback: Playback, throw: Throw, seconds: F64) {
+pub fn digging(pen: Pen, playback: Playback, all: [Treasure], throw: Throw, seconds: F64) {
   dig = playback.dig
   effects.glints(pen, dig.ground, seconds)
   effects.fountains(pen, dig.ground, seconds)
@@ -53,13 +56,16 @@ pub fn digging(pen: Pen, playback: Playback, throw: Throw, seconds: F64) {
   }
 
   for index, treasure in dig.treasures {
+    var position = figures.position_of(treasure)
     if playback.age_of(:lost(index)) is some(age) {
       remains(pen, treasure, age)
     } else if playback.age_of(:recovered(index)) is some(age) {
-      trophy(pen, treasure, perch(treasure, index, throw), age, seconds)
+      position = trophy(pen, treasure, perch(treasure, index, throw), age, seconds)
     } else {
-      figures.jewel(pen, treasure.kind, figures.position_of(treasure), seconds)
+      figures.jewel(pen, treasure.kind, position, seconds)
     }
+
+    figures.number_tag(pen, treasure, position, all)
   }
 }
 
@@ -79,13 +85,14 @@ fn remains(pen: Pen, treasure: Treasure, age: F64) {
   effects.burst(pen, center_of(treasure.home), age, art.glow_hue(treasure.kind))
 }
 
-// A recovered treasure leaps from the water to its perch, and bobs there.
-fn trophy(pen: Pen, treasure: Treasure, perch: Vector, age: F64, seconds: F64) {
+// A recovered treasure leaps from the water to its perch, and bobs there. Returns where it is.
+fn trophy(pen: Pen, treasure: Treasure, perch: Vector, age: F64, seconds: F64) -> Vector {
   exit = center_of(treasure.spot())
   leap = 1.0 - (1.0 - min(age, 1.0)).powi(3)
   position = exit.mix(perch * (1.0 + 0.008 * (seconds * 2.0 + perch.x).sin()), leap)
   effects.burst(pen, exit, age, art.glow_hue(treasure.kind))
   figures.jewel(pen, treasure.kind, position, seconds, zoom: 1.0 + 0.4 * leap)
+  position
 }
 
 // Treasures often come out of one hole, so they line up from it, going away from the chemist.

@@ -36,6 +36,14 @@ pub fn Treasure.cave(self) -> Disc {
   Disc { center: @home, reach: @kind.cave_reach }
 }
 
+// Treasures of one kind are numbered from 1, in the order of all that their planet began with. One
+// that's alone of its kind has no number.
+pub fn Treasure.number_among(self, all: [Treasure]) -> Int? {
+  alike = all.filter(other => other.kind == @kind)
+  if alike.size < 2 { return none }
+  alike.find_where(other => other.home == @home).map(index => index + 1)
+}
+
 pub spec fn place_of(treasure: Treasure) -> Spot {
   match treasure.fate {
     :rising(route, step) => route.get(step) else treasure.home

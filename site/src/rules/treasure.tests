@@ -43,3 +43,10 @@ test "a lost treasure doesn't rise, however good the passage" {
   lost = Treasure { ..ruby, fate: :lost }
   expect lost.after_flood(mine(5, :water)).after_rising() == lost
 }
+
+test "treasures are numbered within their kind, if there's more than one" {
+  kinds: List<Kind> = [:ruby, :pearl, :ammonite, :ruby, :pearl, :ruby]
+  all = List.filled_by(6, i => Treasure { kind: kinds[i], home: Spot { x: -i, y: 0 } })
+  expect all.map(it => it.number_among(all)) == [some(1), some(1), none, some(2), some(2), some(3)]
+  expect Treasure { ..all[3], fate: :lost }.number_among(all) == 2
+}

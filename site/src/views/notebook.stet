@@ -4,7 +4,7 @@ import ../rules/drop { Drop }
 import ../rules/flight { nearest_spot }
 import ../rules/grid
 import ../rules/ground { rocks }
-import ../rules/treasure { Kind }
+import ../rules/treasure { Kind, Treasure }
 import ../state/game
 import ./controls { Controls }
 import ./wording { Remark }
@@ -30,20 +30,21 @@ pub view Notebook() {
   </div>
 }
 
-live remarks: List<(Kind, Remark)> = if game.playback is some(playback) {
-  playback.dig.treasures.map(treasure => (treasure.kind, wording.about_fate(treasure.fate)))
+live remarks: List<(Treasure, Remark)> = if game.playback is some(playback) {
+  playback.dig.treasures.map(treasure => (treasure, wording.about_fate(treasure.fate)))
 } else {
-  game.forecast.outlooks.map(
-    ((treasure, outlook)) => (treasure.kind, wording.about_outlook(outlook))
-  )
+  game.forecast.outlooks.map(((treasure, outlook)) => (treasure, wording.about_outlook(outlook)))
 }
 
 view Treasures() {
   <ul class="treasures" aria-label="Treasures">
-    for index, (kind, remark) in @remarks key index {
+    for index, (treasure, remark) in @remarks key index {
       <li>
-        <Jewel kind={kind}/>
-        <span class="name">"{kind.title} " <small>"{grid.width(kind.reach)} wide"</small></span>
+        <Jewel kind={treasure.kind}/>
+        <span class="name">
+          "{wording.name_of(treasure, game.level.planet.treasures)} "
+          <small>"{grid.width(treasure.kind.reach)} wide"</small>
+        </span>
         <span class="remark tone-{remark.tone.name}">{remark.text}</span>
       </li>
     }

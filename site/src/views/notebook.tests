@@ -116,3 +116,11 @@ test "in free play, a throw eats the same each time that it's thrown" {
     tab.click("Aim again")
   }
 }
+
+test "treasures of one kind are numbered in order, before a throw and after it" {
+  tab = open_game(address: "/?planet=3")
+  names: List<Text> = ["Ruby 1 5 wide", "Ruby 2 5 wide", "Pearl 3 wide"]
+  expect tab.texts(css(".treasures .name")) == names
+  throw_and_skip(tab)
+  expect tab.texts(css(".treasures .name")) == names
+}

@@ -75,10 +75,11 @@ fn animate(pen: Pen) {
     wipe(pen)
     scenery.clouds(pen, game.level.planet.spin, seconds)
     scenery.trees(pen, game.ground, game.level.recipe.hue)
+    all = game.level.planet.treasures
     if game.playback is some(playback) {
-      scene.digging(pen, playback, game.throw, seconds)
+      scene.digging(pen, playback, all, game.throw, seconds)
     } else {
-      scene.aiming(pen, game.level.planet, game.throw, game.forecast, game.ghost, seconds)
+      scene.aiming(pen, game.level.planet, all, game.throw, game.forecast, game.ghost, seconds)
     }
   }
 }

@@ -1,5 +1,5 @@
 import test_tabs { BrowserTab, TestColor, becomes_true, css, wait }
-import ../probes { color_at, is_ruby_red, open_game, pixel_of, remarks, throw_and_skip }
+import ../probes { color_at, is_ruby_red, open_game, pixel_of, remarks, tag_of, throw_and_skip }
 import ../rules/dig { Dig, Mark }
 import ../rules/flight { Throw, bearing, center_of, nearest_spot }
 import ../rules/grid { Disc }
@@ -82,4 +82,13 @@ test "a cave that will open with no water has a dashed violet ring, and no green
     expect 12 <= ring.count(color => color == TestColor { r: 178, g: 102, b: 255, a: 255 }) <= 24
     expect not ring.has(TestColor { r: 141, g: 240, b: 60, a: 255 })
   }
+}
+
+test "treasures of one kind have the notebook's numbers in the picture, and a lone one has none" {
+  treasures = charted.recipes[2].level().planet.treasures
+  tab = open_game(address: "/?planet=3&throw=0_0_0")
+  expect treasures.map(treasure => tag_of(tab, treasure)) == [some(1), some(2), none]
+  throw_and_skip(tab)
+  wait(2s)
+  expect treasures.map(treasure => tag_of(tab, treasure)) == [some(1), some(2), none]
 }

@@ -1,12 +1,17 @@
 // What the notebook says about a dig and its treasures.
 import ../rules/dig { Dig }
 import ../rules/flight { Throw }
-import ../rules/treasure { Fate }
+import ../rules/treasure { Fate, Treasure }
 import ../state/aim { Dial }
 import ../state/forecast { Outlook }
 
 pub type Tone = plain | good | dry | warning | bad
 pub data Remark { text: Text, tone: Tone }
+
+pub fn name_of(treasure: Treasure, all: [Treasure]) -> Text {
+  number = treasure.number_among(all) else return treasure.kind.title
+  "{treasure.kind.title} {number}"
+}
 
 pub fn about_outlook(outlook: Outlook) -> Remark {
   match outlook {
