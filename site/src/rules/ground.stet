@@ -50,6 +50,31 @@ pub fn Ground.new(fill: fn(Spot) -> Cell) -> Ground {
   Ground { cells, shore }
 }
 
+// A ground is saved as its runs of like cells, row by row. A run is written as its length, and then
+// one more digit for the cell's place in the table.
+pub Ground is StandIn {
+  fn stand_in(self) -> List<Size> {
+    var runs = List<Size>()
+    for index, cell in @cells {
+      if index == 0 or cell != @cells[index - 1] { runs.push(Int(cell)) }
+      runs[runs.size - 1] += 10
+    }
+
+    runs
+  }
+
+  fn from_stand_in(take runs: List<Size>) -> Ground? {
+    var cells = List<Cell>()
+    for run in runs {
+      if run / 10 > side * side - cells.size { return none }
+      cells.grow_by(run / 10, try Cell.all.get(run % 10))
+    }
+
+    if cells.size < side * side { return none }
+    Ground(spot => cells[index_of(spot)])
+  }
+}
+
 fn is_on_grid(spot: Spot) -> Bool { -extent <= spot.x <= extent and -extent <= spot.y <= extent }
 fn index_of(spot: Spot) -> Int { (spot.y + extent) * side + spot.x + extent }
 fn spot_of(index: Int) -> Spot { Spot { x: index % side - extent, y: index / side - extent } }
