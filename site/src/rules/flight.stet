@@ -1,5 +1,6 @@
 // The drop's motion. It's worked out in floats, and only suggests where the drop goes next, so no
 // rule depends on how they round. Distances are in cells, and times are in ticks.
+import json { Json }
 import vectors { Vec2, vec2 }
 import ./grid { Spot }
 
@@ -26,7 +27,7 @@ pub type Stand = Int where 0 <= it < 360
 pub type Angle = Int where -80 <= it <= 80
 pub type Strength = Int where 0 <= it <= 100
 
-pub data Throw { stand: Stand, angle: Angle, strength: Strength }
+pub data Throw is Json { stand: Stand, angle: Angle, strength: Strength }
 
 // A vector of length 1 that points this many degrees clockwise from the top.
 pub fn bearing(degrees: F64) -> Vector {

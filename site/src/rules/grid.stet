@@ -1,7 +1,8 @@
 // Places and round shapes on the grid of cells that a planet is made of.
+import json { Json }
 
 // The address of a cell. The planet's center is at (0, 0), and y points down.
-pub data Spot { x: Int, y: Int }
+pub data Spot is Json { x: Int, y: Int }
 
 // The four spots that share an edge with this one.
 pub fn Spot.neighbors(self) -> [Spot; 4] {
