@@ -29,6 +29,8 @@ pub type Strength = Int where 0 <= it <= 100
 
 pub data Throw is Json { stand: Stand, angle: Angle, strength: Strength }
 
+pub const first_throw = Throw { stand: 0, angle: 45, strength: 50 }
+
 // A vector of length 1 that points this many degrees clockwise from the top.
 pub fn bearing(degrees: F64) -> Vector {
   vec2(degrees.to_radians().sin(), -degrees.to_radians().cos())

@@ -4,7 +4,7 @@ import router
 import storage
 import ../rules/dig { Mark, Phase }
 import ../rules/drop { Tally }
-import ../rules/flight { Throw }
+import ../rules/flight { Throw, first_throw }
 import ../rules/ground { rocks }
 import ../worlds/atlas { PlanetNumber }
 import ./aim { Dial }
@@ -13,8 +13,6 @@ import ./link
 import ./playback { Cue, Playback }
 import ./progress { Progress }
 import ./sound
-
-const first_throw = Throw { stand: 0, angle: 45, strength: 50 }
 
 // If the address changes much more often than this, the router holds changes back, even a new step.
 // A quick Back would then skip a planet.
