@@ -5,6 +5,7 @@
 :root {
   --font-heading: "Iowan Old Style", "Palatino Linotype", Palatino, Georgia, serif;
   --solvent: #b6ff5c;
+  --gold: #ffd23c;
   --line: rgb(190 200 255 / 0.14);
   --bar-height: 3.75rem;
   --notebook-width: 23rem;
@@ -118,6 +119,18 @@ main {
 .throwing [role="status"] { display: flex; align-items: center; min-height: 2.6rem; margin-bottom: 0.3rem; font-size: 0.9rem; line-height: 1.3; }
 .throwing .verdict { color: var(--solvent); font: 1.1rem / 1.15 var(--font-heading); }
 
+/* An expedition */
+
+.purse { display: flex; justify-content: space-between; gap: 0.5rem; margin: 0; font-variant-numeric: tabular-nums; }
+.purse div { display: block; }
+.purse div:last-child { text-align: end; }
+.purse dt { color: var(--muted-foreground); font-size: 0.75rem; font-weight: normal; }
+.purse dd { margin: 0; font-size: 1rem; font-weight: 650; line-height: 1.2; white-space: nowrap; }
+.coins { color: var(--gold); }
+.treasures .coins { display: block; font-size: 0.8rem; line-height: 1; }
+.expedition .dial { grid-template-columns: 4rem auto minmax(0, 1fr) auto 3rem; }
+#go[aria-disabled="true"] { background: none; box-shadow: inset 0 0 0 1px var(--line); color: var(--muted-foreground); cursor: default; }
+
 /* The bar along the top */
 
 .bar {
@@ -175,6 +188,7 @@ main {
   .bar h1 { font-size: 1.05rem; }
   .orb { width: 2.1rem; height: 2.1rem; }
   .ledger dl { font-size: 0.75rem; }
+  .notebook > .purse { order: -3; padding-block: 0.5rem 0; border-top: 0; }
   .notebook > .throwing { order: -2; padding-top: 0.4rem; border-top: 0; }
   .notebook > .treasures { order: -1; }
   .notebook > hgroup { border-top: 1px solid var(--line); }

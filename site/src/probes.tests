@@ -5,6 +5,7 @@ import ./rules/flight { Throw }
 import ./rules/grid { Disc, Spot }
 import ./rules/ground { Ground }
 import ./rules/treasure { Treasure }
+import ./trade/mine { Shot }
 
 // Painting is most of a test's time, so the tab gets few frames.
 pub fn open_game(address: Str = "/", has_touch_screen: Bool = false) -> BrowserTab {
@@ -88,15 +89,32 @@ pub fn throw_and_skip(tab: BrowserTab) {
   tab.click("Skip to the end")
 }
 
-// The number on the tag beside a treasure's home, if there's one. Only a 2 has a stroke at the upper
-// right, so this tells just that from a 1.
+// The number on the tag beside a treasure's home, if there's one. Only a 2 has a stroke at the
+// upper right, so this tells just that from a 1.
 pub fn tag_of(tab: BrowserTab, treasure: Treasure) -> Int? {
   offset = 0.7 * (F64(treasure.kind.reach).sqrt() + 5.0)
   colors = [(-2.6, 0.0), (2.6, 0.0), (1.05, -1.0)].map(((x, y)) => {
-    (left, top) = pixel_of(tab, F64(treasure.home.x) + offset + x, F64(treasure.home.y) - offset + y)
+    (left, top) =
+      pixel_of(tab, F64(treasure.home.x) + offset + x, F64(treasure.home.y) - offset + y)
     tab.color_at(css("canvas.figures"), left, top)
   })
 
   if colors[..2].any(color => color != TestColor { r: 255, g: 255, b: 255, a: 255 }) { return none }
   if colors[2].g < 128 { 2 } else { 1 }
+}
+
+pub fn ledger(tab: BrowserTab) -> List<Text> { tab.texts(css(".ledger p > *, .ledger dd")) }
+
+// Which planet of an expedition this is, the purse, and the drop's price.
+pub fn figures(tab: BrowserTab) -> List<Text> { tab.texts(css(".purse dd")) }
+pub fn purse(tab: BrowserTab) -> Text { figures(tab)[1] }
+
+pub fn set_shot(tab: BrowserTab, shot: Shot) {
+  set_dials(tab, shot.throw)
+  tab.type("Size", "{shot.size}")
+}
+
+pub fn buy_and_skip(tab: BrowserTab, shot: Shot) {
+  set_shot(tab, shot)
+  throw_and_skip(tab)
 }

@@ -54,13 +54,13 @@ pub fn stroke_trail(pen: Pen, trail: [Mark]) {
 
 table ring_color(outlook: Outlook) -> Str {
   :cracked => "#ffb020"
-  :dry => "#b266ff"
+  :dry     => "#b266ff"
   :doomed  => "#ff4d5e"
   else     => "#8df03c"
 }
 
-// A ring for a cave that the drop will reach. It's dashed if the cave will stay dry, and has a cross
-// if the drop will hit the treasure.
+// A ring for a cave that the drop will reach. It's dashed if the cave will stay dry, and has a
+// cross if the drop will hit the treasure.
 pub fn outlook(pen: Pen, treasure: Treasure, outlook: Outlook) {
   if outlook == :unreached { return }
   center = center_of(treasure.home)
@@ -68,7 +68,12 @@ pub fn outlook(pen: Pen, treasure: Treasure, outlook: Outlook) {
   pen.stroke_style = ring_color(outlook)
   pen.line_width = 1.2
   pen.begin_path()
-  if outlook == :dry { trace_dashes(pen, center, radius) } else { trace_circle(pen, center, radius) }
+  if outlook == :dry {
+    trace_dashes(pen, center, radius)
+  } else {
+    trace_circle(pen, center, radius)
+  }
+
   if outlook == :doomed { trace_cross(pen, center, radius) }
   pen.stroke()
 }

@@ -1,11 +1,13 @@
-// The planet that's being played, the throw, and the dig that it starts.
+// The planet that's being played, the throw, and the dig that it starts. On an expedition, the
+// first two come from voyage.stet.
 import browser
 import router
 import storage
-import ../rules/dig { Mark, Phase }
+import ../rules/dig { Mark, Phase, Planet }
 import ../rules/drop { Tally }
 import ../rules/flight { Throw, first_throw }
 import ../rules/ground { rocks }
+import ../trade/mine { Shot, largest_drop, smallest_drop }
 import ../worlds/atlas { PlanetNumber }
 import ./aim { Dial }
 import ./forecast { Forecast }
@@ -13,6 +15,7 @@ import ./link
 import ./playback { Cue, Playback }
 import ./progress { Progress }
 import ./sound
+import ./voyage
 
 // If the address changes much more often than this, the router holds changes back, even a new step.
 // A quick Back would then skip a planet.
@@ -20,9 +23,19 @@ const address_pause = 400ms
 
 pub live progress = storage.slot("progress", Progress {})
 
-pub var number: PlanetNumber = planet_in_address()
+var free_number: PlanetNumber = planet_in_address()
+var free_throw = throw_in_address()
+
+pub live is_free_play = voyage.current is none
+pub live number: PlanetNumber = voyage.current?.planet_number() else @free_number
 pub live level = atlas.level(@number)
-pub var throw = throw_in_address()
+pub live throw = voyage.shot?.throw else @free_throw
+
+// Free play and an expedition can be at the same planet, and this tells them apart.
+pub live place = "{@number} {@is_free_play}"
+
+// What the next drop meets.
+pub live planet: Planet = voyage.current.map(it => it.mine.planet(it.dials.size)) else @level.planet
 
 // The throw that each planet was last left with.
 var left_with = Map<PlanetNumber, Throw>()
@@ -36,65 +49,94 @@ pub var ghost: List<Mark> = []
 // How many of the winning throw's dials the player has asked to be told.
 pub var hints: Size = 0
 
-pub live forecast = Forecast(@level.planet, @throw)
-pub live ground = @playback?.dig.ground else @level.planet.ground
+pub live forecast = Forecast(@planet, @throw)
+pub live ground = @playback?.dig.ground else @planet.ground
 pub live phase: Phase? = @playback?.dig.phase
 pub live recovered = @playback?.dig.recovered_count() else 0
 pub live is_digging = @phase is some(phase) and phase != :over
+pub live can_aim = not @is_digging and voyage.current?.can_buy() != false
 
 fn planet_in_address() -> PlanetNumber { link.read_planet(router.query("planet")) else 1 }
 fn throw_in_address() -> Throw { link.read_throw(router.query("throw")) else first_throw }
 
-// Goes to a planet, as a new step in the browser's history.
+// Goes to a planet in free play, as a new step in the browser's history.
 pub fn visit(planet: PlanetNumber) {
-  if planet == @number { return }
-  router.replace(link.query(@number, @throw))
+  if @is_free_play and planet == @number { return }
+  write_address()
   open(planet, @left_with.get(planet) else first_throw)
   router.step(link.query(@number, @throw))
 }
 
 // The dig goes as the planet changes, so that its haul can't count for another.
 fn open(planet: PlanetNumber, new_throw: Throw) {
-  aim_again()
-  if planet != @number {
-    @left_with[@number] = @throw
-    @number = planet
-    @ghost = []
-    @hints = 0
-  }
+  if planet != @free_number or not @is_free_play { show_dig(none) }
+  clear_dig()
+  voyage.leave()
+  @free_number = planet
+  @free_throw = new_throw
+}
 
-  @throw = new_throw
+// Puts away what was showing, for another planet or an expedition's dig.
+pub fn show_dig(take playback: Playback?) {
+  @left_with[@free_number] = @free_throw
+  @playback = playback
+  @ghost = []
+  @hints = 0
+}
+
+pub fn return_to_free_play() {
+  show_dig(none)
+  voyage.leave()
+  write_address()
+}
+
+fn open_address() {
+  if voyage.number_in_address() is some(expedition) { return voyage.open(expedition) }
+  open(planet_in_address(), throw_in_address())
 }
 
 task follow_history {
-  window.on_popstate(_ => open(planet_in_address(), throw_in_address()))
+  open_address()
+  window.on_popstate(_ => open_address())
 
   // Back from another page may wake this one just as it was left, in the middle of a dig.
-  window.on_pageshow(event => if event.persisted { open(planet_in_address(), throw_in_address()) })
+  window.on_pageshow(event => if event.persisted { open_address() })
+}
+
+// An expedition's address has no throw.
+pub fn write_address() {
+  if @is_free_play { router.replace(link.query(@number, @throw)) }
 }
 
 action update_address() {
   skip if running
 
-  while throw_in_address() != @throw {
-    router.replace(link.query(@number, @throw))
+  while @is_free_play and throw_in_address() != @throw {
+    write_address()
     await sleep(address_pause)
   }
 }
 
 // A dig that's under way can't be steered. One that's over is cleared away.
 pub fn aim(new_throw: Throw) {
-  if @is_digging { return }
-  aim_again()
-  @throw = new_throw
+  if not @can_aim { return }
+  if voyage.shot is some(shot) { return voyage.aim(Shot { ..shot, throw: new_throw }) }
+  clear_dig()
+  @free_throw = new_throw
   update_address()
 }
 
 pub fn turn(dial: Dial, steps: Int) { aim(dial.set(@throw, dial.reading(@throw) + steps)) }
 
+// Only an expedition has this dial, which stops at its limits.
+pub fn set_size(units: Int) {
+  if not @can_aim { return }
+  voyage.aim(Shot { throw: @throw, size: units.clamp(smallest_drop, largest_drop) })
+}
+
 // Tells one more dial, and sets all those that have been told.
 pub fn take_hint() {
-  if @is_digging { return }
+  if @is_digging or not @is_free_play { return }
   @hints = min(@hints + 1, Dial.all.size)
   for dial in Dial.all[..@hints] { aim(dial.set(@throw, dial.reading(@level.recipe.solution))) }
 }
@@ -102,16 +144,23 @@ pub fn take_hint() {
 // Does whatever comes next: throws the drop, skips to the end, or clears the dig away.
 pub fn go() {
   if @phase == :over {
-    aim_again()
+    stop()
   } else if edit @playback is some(playback) {
     react_to(playback.skip())
-  } else {
-    @playback = Playback(@level.planet, @throw)
+  } else if @is_free_play {
+    @playback = Playback(@planet, @throw)
     sound.whoosh()
+  } else {
+    voyage.throw()
   }
 }
 
-pub fn aim_again() {
+// Goes back to aiming. An expedition's throw is final, so a dig that's under way there is skipped.
+pub fn stop() {
+  if @is_free_play { clear_dig() } else if @is_digging { go() } else { aim(@throw) }
+}
+
+pub fn clear_dig() {
   if @playback is some(playback) { @ghost = playback.dig.trail }
   @playback = none
 }
@@ -124,8 +173,8 @@ fn react_to(cues: [Cue]) {
 // An uncharted planet is seldom met twice, so it has no record.
 fn keep_score() {
   if not atlas.is_charted(@number) { return }
-  (planet, count) = (@number, @recovered)
-  @progress.change(it => it.record(planet, count))
+  (charted, count) = (@number, @recovered)
+  @progress.change(it => it.record(charted, count))
 }
 
 task play {

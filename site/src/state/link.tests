@@ -9,3 +9,8 @@ test "a throw that's malformed or out of range is ignored" {
 test "a planet that doesn't exist is ignored" {
   expect read_planet(each("", "0", "-3", "100000", "99999999999999999999", "two")) is none
 }
+
+test "an expedition is read only if all five of its planets are uncharted ones" {
+  expect read_expedition("9") == 9 and read_expedition("99995") == 99_995
+  expect read_expedition(each("", "8", "99996", "x", "9.5")) is none
+}

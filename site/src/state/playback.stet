@@ -39,6 +39,14 @@ pub fn Playback.skip(edit self) -> List<Cue> {
   @take_new_cues()
 }
 
+// The same dig, once it has ended and the picture has stopped reacting.
+pub fn Playback.long_after(self) -> Playback {
+  var ended = copy self
+  _ = ended.skip()
+  _ = ended.advance(2.0 * afterglow)
+  ended
+}
+
 pub fn Playback.age_of(self, cue: Cue) -> F64? { @ages.get(cue) }
 pub fn Playback.is_still(self) -> Bool { (@age_of(:over) else 0.0) > afterglow }
 

@@ -2,27 +2,39 @@
 import icons { Icon }
 import ../state/aim { Dial }
 import ../state/game
+import ../state/voyage
+import ../trade/mine { largest_drop, size_step, smallest_drop }
 import ../worlds/atlas { PlanetNumber }
 
 pub view Controls() {
   <div class="controls">
     // Each planet gets new sliders, so that one that's held through Back or Forward is let go.
-    for dial in Dial.all { <Slider dial={dial} key={game.number}/> }
+    <Dials key={game.place}/>
     <div class="buttons">
       // It stays one button throughout, so that it keeps the focus and Space goes on working.
-      <button id="go" class="primary" on.click={press_go(event)}>{@go_label}</button>
-      if game.phase is none {
-        <button on.click={game.take_hint()}><Icon name={icons.lightbulb}/>"Hint"</button>
-      } else if game.is_digging {
-        <button on.click={stop()}>"Stop"</button>
-      } else if game.recovered > 0 {
-        <NextPlanetButton/>
-      }
+      <button id="go" class="primary" aria-disabled={@is_mined_out} on.click={press_go(event)}>
+        {@go_label}
+      </button>
+      if game.is_free_play { <FreePlayButton/> }
     </div>
   </div>
 }
 
-live go_label = if game.phase is none {
+view FreePlayButton() {
+  if game.phase is none {
+    <button on.click={game.take_hint()}><Icon name={icons.lightbulb}/>"Hint"</button>
+  } else if game.is_digging {
+    <button on.click={stop()}>"Stop"</button>
+  } else if game.recovered > 0 {
+    <NextPlanetButton/>
+  }
+}
+
+live is_mined_out = not game.is_digging and not game.can_aim
+
+live go_label = if @is_mined_out {
+  "No treasure left"
+} else if game.phase is none {
   "Throw the drop"
 } else if game.is_digging {
   "Skip to the end"
@@ -36,7 +48,7 @@ fn press_go(event: PointerEvent) {
 }
 
 fn stop() {
-  game.aim_again()
+  game.stop()
   Window.focus("go")
 }
 
@@ -59,33 +71,66 @@ view NextPlanetButton() {
   </button>
 }
 
-view Slider(dial: Dial) {
-  live reading = dial.reading(game.throw)
+view Dials() {
+  for dial in Dial.all {
+    <Slider
+      id={dial.name}
+      label={dial.label}
+      least={dial.least}
+      most={dial.most}
+      reading={dial.reading(game.throw)}
+      unit={dial.unit}
+      on.set={game.aim(dial.set(game.throw, value))}
+    />
+  }
+  if voyage.shot is some(shot) {
+    <Slider
+      id="size"
+      label="Size"
+      least={smallest_drop}
+      most={largest_drop}
+      step={size_step}
+      reading={shot.size}
+      on.set={game.set_size(value)}
+    />
+  }
+}
 
-  <fieldset class="dial" disabled={game.is_digging}>
-    <label for={dial.name}>{dial.label}</label>
+view Slider(
+  id: Literal,
+  label: Str,
+  least: Int,
+  most: Int,
+  step: Int = 1,
+  reading: Int,
+  unit: Str = "",
+  on.set: Int,
+) {
+  <fieldset class="dial" disabled={not game.can_aim}>
+    <label for={id}>{label}</label>
     <button
       class="ghost icon small"
-      aria-label="Decrease {dial.label.lower_ascii()}"
-      on.click={game.turn(dial, -1)}
+      aria-label="Decrease {label.lower_ascii()}"
+      on.click={on.set(reading - step)}
     >
       <Icon name={icons.minus}/>
     </button>
     <input
-      id={dial.name}
+      id={id}
       type="range"
-      min={dial.least}
-      max={dial.most}
-      value={@reading}
-      on.input={game.aim(dial.set(game.throw, value))}
+      min={least}
+      max={most}
+      step={step}
+      value={reading}
+      on.input={on.set(value)}
     />
     <button
       class="ghost icon small"
-      aria-label="Increase {dial.label.lower_ascii()}"
-      on.click={game.turn(dial, 1)}
+      aria-label="Increase {label.lower_ascii()}"
+      on.click={on.set(reading + step)}
     >
       <Icon name={icons.plus}/>
     </button>
-    <span class="reading">"{@reading}{dial.unit}"</span>
+    <span class="reading">"{reading.with_commas()}{unit}"</span>
   </fieldset>
 }

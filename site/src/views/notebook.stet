@@ -6,21 +6,29 @@ import ../rules/grid
 import ../rules/ground { rocks }
 import ../rules/treasure { Kind, Treasure }
 import ../state/game
+import ../state/voyage
+import ../trade/mine { Lot }
 import ./controls { Controls }
+import ./purse { Purse }
 import ./wording { Remark }
 
 pub view Notebook() {
   live status = if game.playback is some(playback) {
-    wording.about_dig(playback.dig)
+    if game.phase == :over and voyage.current is some(expedition) {
+      wording.about_sale(playback.dig, expedition.mine)
+    } else {
+      wording.about_dig(playback.dig)
+    }
   } else {
     wording.while_aiming(game.level.recipe.solution, game.hints)
   }
 
-  <div class="notebook">
+  <div class="notebook" class.expedition={not game.is_free_play}>
     <hgroup>
       <h2>{game.level.recipe.name}</h2>
-      <p>{game.level.recipe.blurb}</p>
+      if game.is_free_play { <p>{game.level.recipe.blurb}</p> }
     </hgroup>
+    <Purse/>
     <Treasures/>
     <Ledger/>
     <section class="throwing" aria-label="The throw">
@@ -36,19 +44,38 @@ live remarks: List<(Treasure, Remark)> = if game.playback is some(playback) {
   game.forecast.outlooks.map(((treasure, outlook)) => (treasure, wording.about_outlook(outlook)))
 }
 
+fn remark_on(lot: Lot) -> Remark {
+  for (treasure, remark) in @remarks {
+    if treasure.home == lot.home and treasure.fate is not :recovered(_) { return remark }
+  }
+
+  wording.about_lot(lot)
+}
+
 view Treasures() {
   <ul class="treasures" aria-label="Treasures">
-    for index, (treasure, remark) in @remarks key index {
-      <li>
-        <Jewel kind={treasure.kind}/>
-        <span class="name">
-          "{wording.name_of(treasure, game.level.planet.treasures)} "
-          <small>"{grid.width(treasure.kind.reach)} wide"</small>
-        </span>
-        <span class="remark tone-{remark.tone.name}">{remark.text}</span>
-      </li>
+    if voyage.current is some(expedition) {
+      for index, lot in expedition.mine.lots key index {
+        <TreasureRow treasure={lot.treasure()} remark={remark_on(lot)} worth={lot.ware.worth}/>
+      }
+    } else {
+      for index, (treasure, remark) in @remarks key index {
+        <TreasureRow treasure={treasure} remark={remark}/>
+      }
     }
   </ul>
+}
+
+view TreasureRow(treasure: Treasure, remark: Remark, worth: Int? = none) {
+  <li>
+    <Jewel kind={treasure.kind}/>
+    <span class="name">
+      "{wording.name_of(treasure, game.level.planet.treasures)} "
+      <small>"{grid.width(treasure.kind.reach)} wide"</small>
+      if worth is some(coins) { <span class="coins">{wording.coins(coins)}</span> }
+    </span>
+    <span class="remark tone-{remark.tone.name}">{remark.text}</span>
+  </li>
 }
 
 view Jewel(kind: Kind) {
@@ -59,8 +86,7 @@ view Jewel(kind: Kind) {
 
 // Where the drop's units have gone, as a bar and in figures.
 view Ledger() {
-  live drop =
-    game.playback?.dig.drop else Drop(nearest_spot(game.throw.hand()), game.level.planet.units)
+  live drop = game.playback?.dig.drop else Drop(nearest_spot(game.throw.hand()), game.planet.units)
 
   fn percent(units: Int) -> F64 { 100.0 * F64(units) / F64(max(@drop.starting_units, 1)) }
 

@@ -1,12 +1,10 @@
-import test_tabs { BrowserTab, TestColor, css, wait }
-import ../probes { color_at, open_game, remarks, set_dials, status, throw_and_skip }
+import test_tabs { TestColor, css, wait }
+import ../probes { color_at, ledger, open_game, remarks, set_dials, status, throw_and_skip }
 import ../rules/dig { Dig }
 import ../rules/flight { Throw }
 import ../worlds/charted
 
 with test_tabs
-
-fn ledger(tab: BrowserTab) -> List<Text> { tab.texts(css(".ledger p > *, .ledger dd")) }
 
 test "before a throw, the notebook lists the treasures, the drop and the prices" {
   tab = open_game()

@@ -13,7 +13,7 @@ pub view Planets() {
       class="orb plain"
       style.--hue={235}
       aria-label="An uncharted planet"
-      aria-current={if not atlas.is_charted(game.number) { "true" }}
+      aria-current={if game.is_free_play and not atlas.is_charted(game.number) { "true" }}
       data-tip="An uncharted planet, new each time"
       on.click={controls.visit(atlas.random_uncharted())}
     >

@@ -10,7 +10,7 @@ data Drag { pointer: Int, grip: Grip, throw_before: Throw }
 var drag: Drag? = none
 
 pub fn press(event: PointerEvent) {
-  if event.button != 0 or @drag is not none or game.is_digging { return }
+  if event.button != 0 or @drag is not none or not game.can_aim { return }
   @drag = Drag {
     pointer: event.id,
     grip: aim.grip_at(game.throw, point_of(event)),
@@ -46,7 +46,7 @@ task let_go_when_thrown {
 
 // So does Back or Forward, or the drag would go on to change another planet's throw.
 task let_go_when_planet_changes {
-  restart on game.number
+  restart on game.place
 
   @drag = none
 }

@@ -11,7 +11,7 @@ import ./pointer
 pub view Stage() {
   <div
     class="stage"
-    class.busy={game.is_digging}
+    class.busy={not game.can_aim}
     role="img"
     aria-label="{game.level.recipe.name}, cut in half"
     on.pointerdown={pointer.press(event)}
@@ -79,7 +79,7 @@ fn animate(pen: Pen) {
     if game.playback is some(playback) {
       scene.digging(pen, playback, all, game.throw, seconds)
     } else {
-      scene.aiming(pen, game.level.planet, all, game.throw, game.forecast, game.ghost, seconds)
+      scene.aiming(pen, game.planet, all, game.throw, game.forecast, game.ghost, seconds)
     }
   }
 }

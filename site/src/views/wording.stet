@@ -4,6 +4,7 @@ import ../rules/flight { Throw }
 import ../rules/treasure { Fate, Treasure }
 import ../state/aim { Dial }
 import ../state/forecast { Outlook }
+import ../trade/mine { Lot, Mine }
 
 pub type Tone = plain | good | dry | warning | bad
 pub data Remark { text: Text, tone: Tone }
@@ -35,6 +36,17 @@ pub fn about_fate(fate: Fate) -> Remark {
   }
 }
 
+pub fn coins(count: Int) -> Text { count.with_noun("coin", "coins") }
+
+// A treasure that's gone is in no dig or forecast, so this is what's said of it.
+pub fn about_lot(lot: Lot) -> Remark {
+  match lot.standing {
+    :buried => about_fate(:buried)
+    :lost => about_fate(:lost)
+    :sold => Remark { text: "Sold", tone: :good }
+  }
+}
+
 pub fn while_aiming(solution: Throw, hints: Size) -> Text {
   if hints == 0 {
     return "Drag on the planet to aim, or in the sky to walk round it."
@@ -59,4 +71,21 @@ fn verdict(recovered: Int, buried: Int) -> Text {
   if recovered == buried { return "A perfect throw! You recovered every treasure." }
   if recovered == 0 { return "Nothing came up, but what a pretty hole." }
   "You recovered {recovered} of {buried} treasures."
+}
+
+// What a dig on an expedition came to, given the mine as it left it.
+pub fn about_sale(dig: Dig, mine: Mine) -> Text {
+  sold = mine.lots.filter(lot => lot.standing == :sold and lot.in_dig(dig) is not none)
+  takings = coins(sold.sum(lot => lot.ware.worth))
+  news = if sold.is_empty() {
+    "Nothing came up."
+  } else {
+    "You sold {sold.size.with_noun("treasure", "treasures")} for {takings}."
+  }
+
+  if mine.has_treasure() {
+    "{news} The tunnels stay for the next drop."
+  } else {
+    "{news} It's time to fly on."
+  }
 }

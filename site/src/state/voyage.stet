@@ -1,0 +1,91 @@
+// The expedition as this tab sees it. Every move goes through the logbook, which all tabs share.
+import router
+import storage
+import ../trade/expedition { Expedition, ExpeditionNumber }
+import ../trade/logbook { Logbook, Move }
+import ../trade/mine { Lot, Shot }
+import ./game
+import ./link
+import ./playback { Playback }
+import ./sound
+
+live logbook = storage.slot("expedition", Logbook(), on.outside_change: catch_up())
+
+var is_showing = number_in_address() is not none
+
+// The logbook's turn when the picture was last set from it.
+var seen_turn: Int? = none
+
+// This is none in free play.
+pub live current: Expedition? = if @is_showing { @logbook.value.expedition } else { none }
+
+pub fn number_in_address() -> ExpeditionNumber? { link.read_expedition(router.query("expedition")) }
+
+pub fn open(number: ExpeditionNumber) {
+  if @logbook.value.expedition is none { _ = play(:begin(number), @logbook.value.turn) }
+  show()
+}
+
+fn show() {
+  @is_showing = true
+  @seen_turn = none
+  catch_up()
+}
+
+pub fn leave() { @is_showing = false }
+
+// Returns false if another tab has played since that turn.
+fn play(move: Move, turn: Int?) -> Bool {
+  seen = turn else return false
+  @logbook.change(it => {
+    is_fresh = it.turn == seen
+    it.play(move, seen)
+    is_fresh
+  })
+}
+
+// Brings the picture and the address up to date with the logbook.
+fn catch_up() {
+  if not @is_showing { return }
+
+  // The logbook may have been erased from another tab.
+  kept = @current else return game.return_to_free_play()
+  if @seen_turn != @logbook.value.turn {
+    @seen_turn = @logbook.value.turn
+    game.show_dig(last_dig().map(playback => playback.long_after()))
+    if number_in_address() != kept.number { router.replace(link.expedition_query(kept.number)) }
+  }
+
+  if kept.stage == :aiming and not game.is_digging { game.clear_dig() }
+}
+
+fn last_dig() -> Playback? {
+  last = try @current?.last_dig
+  Playback(last.mine.planet(last.shot.size), last.shot.throw)
+}
+
+pub fn aim(shot: Shot) {
+  if @current?.can_buy() != true { return }
+  _ = play(:aim(shot), @seen_turn)
+  catch_up()
+}
+
+// The logbook has the end of the dig before its start is shown, so leaving it is skipping it.
+pub fn throw() {
+  expedition = @current else return
+  if not expedition.can_buy() { return }
+  if not play(:throw(expedition.dials), @seen_turn) { return catch_up() }
+  @seen_turn = @logbook.value.turn
+  game.show_dig(last_dig())
+  sound.whoosh()
+}
+
+// While a dig is watched, these two keep back how it will end.
+pub live shot: Shot? = if game.is_digging { @current?.last_dig?.shot } else { @current?.dials }
+pub live purse: Int? = @current.map(it => it.purse - it.mine.lots.sum(lot => still_to_come(lot)))
+
+fn still_to_come(lot: Lot) -> Int {
+  playback = game.playback else return 0
+  treasure = lot.in_dig(playback.dig) else return 0
+  if lot.standing == :sold and treasure.fate is not :recovered(_) { lot.ware.worth } else { 0 }
+}
