@@ -122,14 +122,20 @@ main {
 /* An expedition */
 
 .purse { display: flex; justify-content: space-between; gap: 0.5rem; margin: 0; font-variant-numeric: tabular-nums; }
-.purse div { display: block; }
+:is(.purse, .summary dl) div { display: block; }
 .purse div:last-child { text-align: end; }
-.purse dt { color: var(--muted-foreground); font-size: 0.75rem; font-weight: normal; }
-.purse dd { margin: 0; font-size: 1rem; font-weight: 650; line-height: 1.2; white-space: nowrap; }
-.coins { color: var(--gold); }
+:is(.purse, .summary) dt { color: var(--muted-foreground); font-size: 0.75rem; font-weight: normal; }
+:is(.purse, .summary) dd { margin: 0; font-size: 1rem; font-weight: 650; line-height: 1.2; white-space: nowrap; }
+.notebook .coins { color: var(--gold); }
 .treasures .coins { display: block; font-size: 0.8rem; line-height: 1; }
 .expedition .dial { grid-template-columns: 4rem auto minmax(0, 1fr) auto 3rem; }
 #go[aria-disabled="true"] { background: none; box-shadow: inset 0 0 0 1px var(--line); color: var(--muted-foreground); cursor: default; }
+
+.summary table { font-size: 0.85rem; }
+.summary :is(th, td) { height: auto; padding: 0.25rem 0.4rem; background: none; }
+.summary dl { display: grid; grid-template-columns: 1fr 1fr; gap: 0.4rem 0.5rem; margin: 0.7rem 0 0; }
+.summary .buttons button { flex: 1; }
+dialog.confirm { border: 1px solid var(--line); background: #13152e; }
 
 /* The bar along the top */
 

@@ -1,6 +1,6 @@
 // Page tests of buying drops and selling treasure. Expedition 9 starts at Dizzy Button, which has
 // an ammonite and two pearls.
-import test_tabs { BrowserTab, becomes_true, css, wait }
+import test_tabs { BrowserTab, becomes_true, css, role, wait }
 import ./probes {
   buy_and_skip, dials, expect_picture_of, figures, ledger, open_game, purse, remarks, set_shot,
   status, tag_of,
@@ -19,7 +19,7 @@ test "an expedition starts with 200 coins, gives each treasure's worth, and has 
   expect tab.texts(css(".treasures .coins")) == ["100 coins", "40 coins", "40 coins"]
   tab.press("h")
   expect dials(tab) == ["0°", "45°", "50%", "5,000"]
-    and tab.texts(css(".buttons button")) == ["Throw the drop"]
+    and tab.texts(css(".buttons button")) == ["Throw the drop", "Fly on"]
 }
 
 test "the size goes by 500s from 1,000 to 12,000, by its slider, buttons and keys" {
@@ -79,6 +79,13 @@ test "a reload changes nothing, and no drop is sold once the last treasure has b
   expect ledger(tab) == ["0 units", "1 wasted", "692 cells", "511 cells", "657 cells"]
   expect remarks(tab) == ["Sold", "Sold", "Sold"] and purse(tab) == "280 coins"
   expect tab.texts(css("#go")) == ["No treasure left"] and tab.is_disabled("Size")
+
+  tab.click("Fly on")
+  expect tab.texts(css("h2")) == ["Forgotten Thimble"]
+  expect figures(tab) == ["Planet 2 of 5", "280 coins", "50 coins"]
+  expect dials(tab) == ["0°", "45°", "50%", "5,000"]
+  wait(500ms)
+  expect_picture_of(tab, atlas.level(10).planet.ground)
 }
 
 test "a throw is final, whether it's escaped, reloaded or left" {
@@ -89,6 +96,7 @@ test "a throw is final, whether it's escaped, reloaded or left" {
   tab.click("Throw the drop")
   wait(250ms)
   expect remarks(tab) == ["Buried", "Sold", "Sold"] and tab.count(css("button", text: "Stop")) == 0
+  expect tab.is_disabled("Fly on")
   match each("escape", "reload", "leave") {
     "escape" => tab.press("escape")
     "reload" => tab.reload()
@@ -130,4 +138,18 @@ test "holding Enter buys just one drop" {
   tab.key_down("enter")
   for _ in 0..6 { tab.key_repeat("enter") }
   expect purse(tab) == "150 coins" and tab.is_visible("Skip to the end")
+}
+
+test "Fly on asks first if treasure remains, and a double click leaves only one planet" {
+  set_time_limit(120s)
+  tab = set_out()
+  tab.click("Fly on")
+  expect tab.has_text(role(:dialog), "Leave Dizzy Button for good?")
+  if each(true, false) { tab.click("Stay") } else { tab.press("escape") }
+  expect figures(tab)[0] == "Planet 1 of 5"
+
+  set_shot(tab, shot(103, -60, 50, 9500))
+  for _ in 0..2 { tab.press("space") }
+  tab.double_click("Fly on")
+  expect figures(tab)[0] == "Planet 2 of 5" and not tab.is_visible(role(:dialog))
 }

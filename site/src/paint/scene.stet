@@ -41,6 +41,15 @@ pub fn aiming(
   figures.chemist(pen, throw)
 }
 
+// A planet that the chemist has flown away from.
+pub fn deserted(pen: Pen, planet: Planet, all: [Treasure], seconds: F64) {
+  effects.glints(pen, planet.ground, seconds)
+  for treasure in planet.treasures {
+    figures.jewel(pen, treasure.kind, center_of(treasure.home), seconds)
+    figures.number_tag(pen, treasure, center_of(treasure.home), all)
+  }
+}
+
 pub fn digging(pen: Pen, playback: Playback, all: [Treasure], throw: Throw, seconds: F64) {
   dig = playback.dig
   effects.glints(pen, dig.ground, seconds)

@@ -1,6 +1,7 @@
 // The expedition as this tab sees it. Every move goes through the logbook, which all tabs share.
 import router
 import storage
+import widgets/dialog
 import ../trade/expedition { Expedition, ExpeditionNumber }
 import ../trade/logbook { Logbook, Move }
 import ../trade/mine { Lot, Shot }
@@ -18,6 +19,10 @@ var seen_turn: Int? = none
 
 // This is none in free play.
 pub live current: Expedition? = if @is_showing { @logbook.value.expedition } else { none }
+pub live best = @logbook.value.best
+
+// The logbook knows that an expedition is over before its last dig has been watched.
+pub live is_over = @current?.stage == :over and not game.is_digging
 
 pub fn number_in_address() -> ExpeditionNumber? { link.read_expedition(router.query("expedition")) }
 
@@ -52,6 +57,7 @@ fn catch_up() {
   kept = @current else return game.return_to_free_play()
   if @seen_turn != @logbook.value.turn {
     @seen_turn = @logbook.value.turn
+    ask_and_make.stop()
     game.show_dig(last_dig().map(playback => playback.long_after()))
     if number_in_address() != kept.number { router.replace(link.expedition_query(kept.number)) }
   }
@@ -64,10 +70,40 @@ fn last_dig() -> Playback? {
   Playback(last.mine.planet(last.shot.size), last.shot.throw)
 }
 
-pub fn aim(shot: Shot) {
-  if @current?.can_buy() != true { return }
-  _ = play(:aim(shot), @seen_turn)
+fn make(move: Move) {
+  _ = play(move, @seen_turn)
   catch_up()
+}
+
+// The question is withdrawn if another tab plays meanwhile, since it's no longer about what's
+// there.
+action ask_and_make(move: Move, question: Str, detail: Str, accept: Str, decline: Str) {
+  restart if running
+
+  if await dialog.confirm(
+    question,
+    detail: detail,
+    accept: accept,
+    decline: decline,
+    is_destructive: true,
+  ) {
+    make(move)
+  }
+}
+
+pub fn begin(number: ExpeditionNumber) { make(:begin(number)) }
+pub fn aim(shot: Shot) { make(:aim(shot)) }
+
+pub fn fly_on() {
+  expedition = @current else return
+  if not expedition.mine.has_treasure() { return make(:fly_on) }
+  ask_and_make(
+    :fly_on,
+    "Leave {expedition.mine.name} for good?",
+    "There's still treasure here, and you can't come back for it.",
+    "Leave it",
+    "Stay",
+  )
 }
 
 // The logbook has the end of the dig before its start is shown, so leaving it is skipping it.

@@ -1,4 +1,5 @@
 // A purse, and the five planets that it pays for.
+import fields
 import json { Json }
 import ../rules/flight { first_throw }
 import ../worlds/atlas { PlanetNumber }
@@ -16,8 +17,13 @@ pub const first_number = 9
 pub const last_number = atlas.last_number - planets_visited + 1
 pub type ExpeditionNumber = Int where first_number <= it <= last_number
 
+pub fn random_number() -> ExpeditionNumber {
+  first_number + Random.below(last_number - first_number + 1)
+}
+
 // One planet's line in the summary.
 pub data Account is Json { planet: Text, drops: Size, spending: Int, sales: Int }
+pub Account is fields.Fields
 
 fn account_of(mine: Mine) -> Account {
   Account {

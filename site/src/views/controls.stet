@@ -15,9 +15,16 @@ pub view Controls() {
       <button id="go" class="primary" aria-disabled={@is_mined_out} on.click={press_go(event)}>
         {@go_label}
       </button>
-      if game.is_free_play { <FreePlayButton/> }
+      if game.is_free_play { <FreePlayButton/> } else { <FlyOnButton/> }
     </div>
   </div>
+}
+
+// The second half of a double click would be about the next planet.
+view FlyOnButton() {
+  <button disabled={game.is_digging} on.click={if event.click_count <= 1 { voyage.fly_on() }}>
+    <Icon name={icons.rocket}/>"Fly on"
+  </button>
 }
 
 view FreePlayButton() {

@@ -10,10 +10,13 @@ import ../state/voyage
 import ../trade/mine { Lot }
 import ./controls { Controls }
 import ./purse { Purse }
+import ./summary { Summary }
 import ./wording { Remark }
 
 pub view Notebook() {
-  live status = if game.playback is some(playback) {
+  live status = if voyage.is_over and voyage.purse is some(purse) {
+    wording.about_ending(purse)
+  } else if game.playback is some(playback) {
     if game.phase == :over and voyage.current is some(expedition) {
       wording.about_sale(playback.dig, expedition.mine)
     } else {
@@ -30,16 +33,26 @@ pub view Notebook() {
     </hgroup>
     <Purse/>
     <Treasures/>
-    <Ledger/>
+    if not voyage.is_over { <Ledger/> }
     <section class="throwing" aria-label="The throw">
-      <p role="status" class.verdict={game.phase == :over}>{@status}</p>
-      <Controls/>
+      <p role="status" class.verdict={game.phase == :over or voyage.is_over}>{@status}</p>
+      if voyage.is_over and voyage.current is some(expedition) {
+        <Summary
+          number={expedition.number}
+          accounts={expedition.accounts()}
+          purse={expedition.purse}
+        />
+      } else {
+        <Controls/>
+      }
     </section>
   </div>
 }
 
 live remarks: List<(Treasure, Remark)> = if game.playback is some(playback) {
   playback.dig.treasures.map(treasure => (treasure, wording.about_fate(treasure.fate)))
+} else if voyage.is_over {
+  []
 } else {
   game.forecast.outlooks.map(((treasure, outlook)) => (treasure, wording.about_outlook(outlook)))
 }

@@ -15,7 +15,7 @@ pub view Purse() {
     if voyage.purse is some(purse) {
       <div><dt>"Purse"</dt><dd class="coins">{coins(purse)}</dd></div>
     }
-    if voyage.shot is some(shot) {
+    if not voyage.is_over and voyage.shot is some(shot) {
       <div><dt>"Drop's price"</dt><dd>{coins(price_of(shot.size))}</dd></div>
     }
   </dl>

@@ -6,6 +6,7 @@ import ../paint/rock
 import ../paint/scene
 import ../paint/scenery
 import ../state/game
+import ../state/voyage
 import ./pointer
 
 pub view Stage() {
@@ -78,6 +79,8 @@ fn animate(pen: Pen) {
     all = game.level.planet.treasures
     if game.playback is some(playback) {
       scene.digging(pen, playback, all, game.throw, seconds)
+    } else if voyage.is_over {
+      scene.deserted(pen, game.planet, all, seconds)
     } else {
       scene.aiming(pen, game.planet, all, game.throw, game.forecast, game.ghost, seconds)
     }

@@ -4,7 +4,7 @@ import ../rules/flight { Throw }
 import ../rules/treasure { Fate, Treasure }
 import ../state/aim { Dial }
 import ../state/forecast { Outlook }
-import ../trade/mine { Lot, Mine }
+import ../trade/mine { Lot, Mine, price_of, smallest_drop }
 
 pub type Tone = plain | good | dry | warning | bad
 pub data Remark { text: Text, tone: Tone }
@@ -38,10 +38,10 @@ pub fn about_fate(fate: Fate) -> Remark {
 
 pub fn coins(count: Int) -> Text { count.with_noun("coin", "coins") }
 
-// A treasure that's gone is in no dig or forecast, so this is what's said of it.
+// A treasure that's gone or left behind is in no dig or forecast, so this is what's said of it.
 pub fn about_lot(lot: Lot) -> Remark {
   match lot.standing {
-    :buried => about_fate(:buried)
+    :buried => Remark { text: "Left behind", tone: :plain }
     :lost => about_fate(:lost)
     :sold => Remark { text: "Sold", tone: :good }
   }
@@ -87,5 +87,13 @@ pub fn about_sale(dig: Dig, mine: Mine) -> Text {
     "{news} The tunnels stay for the next drop."
   } else {
     "{news} It's time to fly on."
+  }
+}
+
+pub fn about_ending(purse: Int) -> Text {
+  if purse < price_of(smallest_drop) {
+    "The purse can't buy another drop, so the expedition is over."
+  } else {
+    "That was the last planet, so the expedition is over."
   }
 }
