@@ -150,6 +150,8 @@ dialog.confirm { border: 1px solid var(--line); background: #13152e; }
 .bar h1 { flex: 1; margin: 0; font: 1.35rem / 1.1 var(--font-heading); }
 .bar h1 em { color: var(--solvent); }
 .tools { display: flex; }
+.set-out { flex: none; border-radius: 2rem; background: #292d55; color: var(--gold); }
+.set-out[aria-current] { box-shadow: 0 0 0 2px var(--solvent); }
 .planets { display: flex; align-items: center; gap: 0.5rem; }
 
 .orb {
@@ -192,6 +194,8 @@ dialog.confirm { border: 1px solid var(--line); background: #13152e; }
 @media (max-width: 56rem) {
   .bar { gap: 0.25rem 0.5rem; padding: 0.5rem 0.75rem 0; }
   .bar h1 { font-size: 1.05rem; }
+  .set-out { padding-inline: 0.6rem; }
+  .set-out svg { display: none; }
   .orb { width: 2.1rem; height: 2.1rem; }
   .ledger dl { font-size: 0.75rem; }
   .notebook > .purse { order: -3; padding-block: 0.5rem 0; border-top: 0; }

@@ -6,7 +6,7 @@ import ./state/sound
 import ./views/help { HelpButton }
 import ./views/keys
 import ./views/notebook { Notebook }
-import ./views/planets { Planets }
+import ./views/planets { ExpeditionButton, Planets }
 import ./views/share { ShareButton }
 import ./views/stage { Stage }
 
@@ -14,6 +14,7 @@ view Page() {
   <div class="game dark" on.keydown={keys.press(event)}>
     <header class="bar">
       <h1>"The Drop That " <em>"Dissolves Everything"</em></h1>
+      <ExpeditionButton/>
       <Planets/>
       <div class="tools"><MuteButton/><ShareButton/><HelpButton/></div>
     </header>

@@ -26,9 +26,38 @@ pub live is_over = @current?.stage == :over and not game.is_digging
 
 pub fn number_in_address() -> ExpeditionNumber? { link.read_expedition(router.query("expedition")) }
 
-pub fn open(number: ExpeditionNumber) {
-  if @logbook.value.expedition is none { _ = play(:begin(number), @logbook.value.turn) }
+live has_unfinished = @logbook.value.expedition is some(kept) and kept.stage != :over
+
+// Resumes the unfinished expedition or begins a random one, in a new step if it's from free play.
+pub fn set_out() {
+  if @is_over { return begin(expedition.random_number()) }
+  if @current is not none { return }
+  if not @has_unfinished {
+    _ = play(:begin(expedition.random_number()), @logbook.value.turn)
+  }
+
+  kept = @logbook.value.expedition else return
+  game.write_address()
+  router.step(link.expedition_query(kept.number))
   show()
+}
+
+// Opens the expedition in the address. An unfinished one is shown until it's given up for that.
+pub fn open(number: ExpeditionNumber) {
+  if not @has_unfinished and @logbook.value.expedition?.number != number {
+    _ = play(:begin(number), @logbook.value.turn)
+  }
+
+  show()
+  if @current is some(kept) and kept.number != number {
+    ask_and_make(
+      :begin(number),
+      "Abandon expedition {kept.number}?",
+      "It isn't finished, and only one is kept. This link begins expedition {number} in its place.",
+      "Abandon it",
+      "Keep it",
+    )
+  }
 }
 
 fn show() {
@@ -95,11 +124,11 @@ pub fn begin(number: ExpeditionNumber) { make(:begin(number)) }
 pub fn aim(shot: Shot) { make(:aim(shot)) }
 
 pub fn fly_on() {
-  expedition = @current else return
-  if not expedition.mine.has_treasure() { return make(:fly_on) }
+  kept = @current else return
+  if not kept.mine.has_treasure() { return make(:fly_on) }
   ask_and_make(
     :fly_on,
-    "Leave {expedition.mine.name} for good?",
+    "Leave {kept.mine.name} for good?",
     "There's still treasure here, and you can't come back for it.",
     "Leave it",
     "Stay",
@@ -108,9 +137,9 @@ pub fn fly_on() {
 
 // The logbook has the end of the dig before its start is shown, so leaving it is skipping it.
 pub fn throw() {
-  expedition = @current else return
-  if not expedition.can_buy() { return }
-  if not play(:throw(expedition.dials), @seen_turn) { return catch_up() }
+  kept = @current else return
+  if not kept.can_buy() { return }
+  if not play(:throw(kept.dials), @seen_turn) { return catch_up() }
   @seen_turn = @logbook.value.turn
   game.show_dig(last_dig())
   sound.whoosh()

@@ -1,10 +1,23 @@
-// The row of planets to choose from, each with the player's best haul.
+// The row of planets to choose from, each with the player's best haul, and the way to an
+// expedition.
 import icons { Icon }
 import ../state/game
+import ../state/voyage
 import ../worlds/atlas { PlanetNumber }
 import ../worlds/charted
 import ../worlds/recipe { Recipe }
 import ./controls
+
+pub view ExpeditionButton() {
+  fn set_out() {
+    voyage.set_out()
+    Window.focus("go")
+  }
+
+  <button class="set-out" aria-current={if not game.is_free_play { "true" }} on.click={set_out()}>
+    <Icon name={icons.rocket}/>"Expedition"
+  </button>
+}
 
 pub view Planets() {
   <nav class="planets" aria-label="Planets">

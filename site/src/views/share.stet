@@ -1,15 +1,18 @@
-// A button that copies a link to this planet and this throw.
+// A button that copies a link to this planet and this throw, or to this expedition.
 import browser
 import icons { Icon }
 import widgets/toasts
 import ../state/game
 import ../state/link
+import ../state/voyage
+
+live subject = if game.is_free_play { "throw" } else { "expedition" }
 
 pub view ShareButton() {
   <button
     class="ghost icon"
-    aria-label="Copy a link to this throw"
-    data-tip="Copy a link to this throw"
+    aria-label="Copy a link to this {@subject}"
+    data-tip="Copy a link to this {@subject}"
     on.click={copy_link()}
   >
     <Icon name={icons.link}/>
@@ -19,10 +22,11 @@ pub view ShareButton() {
 action copy_link() {
   skip if running
 
-  query = link.query(game.number, game.throw)
+  query = voyage.current.map(it => link.expedition_query(it.number))
+    else link.query(game.number, game.throw)
   address = "{window.location.origin}{window.location.pathname}{query}"
   if await Clipboard.write(address) {
-    toasts.show("Copied a link to this throw.", kind: :success)
+    toasts.show("Copied a link to this {@subject}.", kind: :success)
   } else {
     toasts.show("This browser wouldn't copy it. The link is {address}", kind: :error, duration: 0s)
   }
