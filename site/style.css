@@ -131,8 +131,9 @@ main {
 .expedition .dial { grid-template-columns: 4rem auto minmax(0, 1fr) auto 3rem; }
 #go[aria-disabled="true"] { background: none; box-shadow: inset 0 0 0 1px var(--line); color: var(--muted-foreground); cursor: default; }
 
-.summary table { font-size: 0.85rem; }
-.summary :is(th, td) { height: auto; padding: 0.25rem 0.4rem; background: none; }
+.summary table { width: 100%; min-width: 0; table-layout: auto; font-size: 0.85rem; }
+.summary :is(col, th, td) { width: auto; min-width: 0; }
+.summary :is(th, td) { height: auto; padding: 0.25rem 0.3rem; background: none; }
 .summary dl { display: grid; grid-template-columns: 1fr 1fr; gap: 0.4rem 0.5rem; margin: 0.7rem 0 0; }
 .summary .buttons button { flex: 1; }
 dialog.confirm { border: 1px solid var(--line); background: #13152e; }
@@ -193,11 +194,12 @@ dialog.confirm { border: 1px solid var(--line); background: #13152e; }
 /* On a small screen, the dials come first, so that they're beside the planet. */
 @media (max-width: 56rem) {
   .bar { gap: 0.25rem 0.5rem; padding: 0.5rem 0.75rem 0; }
-  .bar h1 { font-size: 1.05rem; }
-  .set-out { padding-inline: 0.6rem; }
+  .bar h1 { font-size: min(1.05rem, 4vw); }
+  .set-out { min-height: 2.1rem; padding: 0 0.5rem; font-size: 0.8rem; }
   .set-out svg { display: none; }
   .orb { width: 2.1rem; height: 2.1rem; }
   .ledger dl { font-size: 0.75rem; }
+  .purse dd { font-size: 0.9rem; }
   .notebook > .purse { order: -3; padding-block: 0.5rem 0; border-top: 0; }
   .notebook > .throwing { order: -2; padding-top: 0.4rem; border-top: 0; }
   .notebook > .treasures { order: -1; }
@@ -209,6 +211,9 @@ dialog.confirm { border: 1px solid var(--line); background: #13152e; }
   .planets { order: 1; justify-content: space-between; gap: 0; width: 100%; }
   main { grid-template-columns: minmax(0, 1fr); padding: 0 0 0.75rem; }
   .stage { width: min(100%, 62dvh); }
+
+  /* The purse and the fourth dial take some of the planet's room. */
+  main:has(.expedition) .stage { width: min(100%, 62dvh, max(100dvh - 26rem, 17rem)); }
   .notebook { width: min(100% - 1.5rem, 34rem); }
 }
 
@@ -217,4 +222,11 @@ dialog.confirm { border: 1px solid var(--line); background: #13152e; }
   :root { --bar-height: 3rem; --notebook-width: 20rem; }
   .stage { position: sticky; top: 0; align-self: start; }
   .notebook { margin-block: 0.5rem; }
+}
+
+/* A phone on its side has no room for the title as well as the buttons. */
+@media (max-width: 50rem) and (orientation: landscape) {
+  .bar { justify-content: space-between; gap: 0.25rem; }
+  .bar h1 { position: absolute; clip-path: inset(50%); }
+  .planets { gap: 0.15rem; }
 }

@@ -54,7 +54,7 @@ test "a second drop brings water to a stranded pearl, as its forecast says" {
   expect becomes_true(30s, () => remarks(tab)[2] == "Sold")
   expect purse(tab) == "180 coins" and ledger(tab)[2..] == ["169 cells", "213 cells", "81 cells"]
   wait(500ms)
-  expect status(tab) == "You sold 1 treasure for 40 coins. The tunnels stay for the next drop."
+  expect status(tab) == "You sold 1 treasure for 40 coins."
 }
 
 test "a reload changes nothing, and no drop is sold once the last treasure has been" {
@@ -152,4 +152,17 @@ test "Fly on asks first if treasure remains, and a double click leaves only one 
   for _ in 0..2 { tab.press("space") }
   tab.double_click("Fly on")
   expect figures(tab)[0] == "Planet 2 of 5" and not tab.is_visible(role(:dialog))
+}
+
+test "on a phone, the figures and both buttons are on the first screen, and the treasures come next" {
+  set_time_limit(120s)
+  (width, height) = each((390, 800), (320, 700), (667, 375))
+  tab = open_game(address: "/?expedition=9", has_touch_screen: true)
+  tab.resize(width, height)
+  expect not tab.overflows_horizontally(css("html, .purse"))
+  for box in tab.bounding_boxes(css(".set-out, .purse dd, .buttons button")) {
+    expect box.y + box.height <= F64(height)
+  }
+
+  expect tab.bounding_box(css(".treasures")).y < F64(height) + 20.0
 }

@@ -66,7 +66,7 @@ pub fn outlook(pen: Pen, treasure: Treasure, outlook: Outlook) {
   center = center_of(treasure.home)
   radius = radius_of(treasure.kind.cave_reach) + 0.8
   pen.stroke_style = ring_color(outlook)
-  pen.line_width = 1.2
+  pen.line_width = if outlook == :dry { 1.7 } else { 1.2 }
   pen.begin_path()
   if outlook == :dry {
     trace_dashes(pen, center, radius)

@@ -33,6 +33,9 @@ test "five winning drops end at 695, which stays the best after a worse expediti
   ]
   expect totals(tab) == ["445 coins", "940 coins", "695 coins", "695 coins"]
 
+  tab.resize(320, 700)
+  expect tab.bounding_boxes(css(".summary td")).all(box => box.x + box.width < 300.0)
+
   tab.click("Play it afresh")
   expect figures(tab) == ["Planet 1 of 5", "200 coins", "50 coins"]
   for _ in 0..5 {

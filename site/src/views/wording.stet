@@ -83,11 +83,7 @@ pub fn about_sale(dig: Dig, mine: Mine) -> Text {
     "You sold {sold.size.with_noun("treasure", "treasures")} for {takings}."
   }
 
-  if mine.has_treasure() {
-    "{news} The tunnels stay for the next drop."
-  } else {
-    "{news} It's time to fly on."
-  }
+  if mine.has_treasure() { news } else { "{news} It's time to fly on." }
 }
 
 pub fn about_ending(purse: Int) -> Text {
