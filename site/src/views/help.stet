@@ -31,9 +31,10 @@ pub view HelpButton() {
         </button>
       </header>
       <p>
-        "A chemist has made a liquid that no bottle can hold, so she has taken up mining. You have one drop to bring up as much treasure as you can, and you may start over as often as you like."
+        "A chemist has made a liquid that no bottle can hold, so she has taken up mining. In free play you have one drop to bring up as much treasure as you can, and you may start over as often as you like."
       </p>
       <Rules/>
+      <Expeditions/>
       <div class="wide-only">
         <h3>"Keys"</h3>
         <shortcuts.Sheet commands={keys.commands}/>
@@ -61,4 +62,26 @@ view Rules() {
       "Cut into a blue spring, and it floods your tunnels. When the water settles, each treasure floats up if a flooded passage that's wide enough joins it to the surface."
     </li>
   </ol>
+}
+
+view Expeditions() {
+  <h3>"Expeditions"</h3>
+  <ul>
+    <li>
+      <strong>"Buy drops. "</strong>
+      "An expedition visits five planets, with no hints and a purse of 200 coins. The Size dial, or Q and E, sets how large a drop is, and each 100 units cost a coin."
+    </li>
+    <li>
+      <strong>"Sell treasure. "</strong>
+      "It's sold as it surfaces: a pearl for 40 coins, a ruby for 60 and an ammonite for 100. Tunnels and water stay, so a later drop may free a stranded treasure, or hit it."
+    </li>
+    <li>
+      <strong>"No second chances. "</strong>
+      "A throw is final, and reloading or leaving only skips to its end. Fly on leaves a planet for good. The expedition ends after the fifth, or when a dig leaves you under 10 coins."
+    </li>
+    <li>
+      <strong>"Come back to it. "</strong>
+      "This browser keeps one expedition, which the Expedition button resumes, and your best final purse."
+    </li>
+  </ul>
 }

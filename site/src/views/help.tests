@@ -1,6 +1,7 @@
 import test_tabs { BrowserTab, css }
 import ../probes { open_game, remarks, throw_and_skip }
 import ../state/forecast { Outlook }
+import ../trade/mine { Ware }
 import ./wording
 
 with test_tabs
@@ -31,4 +32,18 @@ test "the help explains every ring in the notebook's words" {
 
 test "the help says when a drop boils away" {
   expect rules(open_game()).contains("A drop boils away if it finds no rock for two seconds")
+}
+
+test "the help gives an expedition's prices, and the keys of whichever play it's opened from" {
+  (address, escape, extra) = each(
+    ("/", "Stop the dig", "Take a hint"),
+    ("/?expedition=9", "Skip to the end", "Choose a larger drop"),
+  )
+  tab = open_game(address: address)
+  help = rules(tab)
+  expect help.contains("each 100 units cost a coin") and help.contains("A throw is final")
+  for ware in Ware.all { expect help.contains("{ware.name} for {ware.worth}") }
+  keys = tab.texts(css(".shortcuts")).join("")
+  expect keys.contains(escape) and keys.contains(extra)
+  expect keys.contains("hint") != keys.contains("larger")
 }
