@@ -4,7 +4,7 @@ import json { Json }
 import ../rules/flight { first_throw }
 import ../worlds/atlas { PlanetNumber }
 import ./mine {
-  DropSize, Mine, Shot, largest_drop, price_of, size_step, smallest_drop, undoes_nothing,
+  DropSize, Mine, Shot, keeps_outcome, price_of, size_step, smallest_drop, undoes_nothing,
   units_per_coin,
 }
 
@@ -89,7 +89,12 @@ pub fn Expedition.new(number: ExpeditionNumber) -> Expedition {
 
 pub fn Expedition.planet_number(self) -> PlanetNumber { @number + @left_behind.size }
 pub fn Expedition.accounts(self) -> List<Account> { @left_behind + [account_of(@mine)] }
-pub fn Expedition.can_buy(self) -> Bool { @stage != :over and @mine.has_treasure() }
+
+pub fn Expedition.can_buy(self) -> Bool {
+  claim result == (@stage != :over and any lot in @mine.lots { lot.standing == :buried })
+
+  @stage != :over and @mine.has_treasure()
+}
 
 // The size that's wanted, or else the largest that the purse can pay for.
 fn affordable(wanted: DropSize, purse: Int) -> DropSize {
@@ -113,9 +118,7 @@ pub fn Expedition.aim(edit self, shot: Shot) {
 pub fn Expedition.throw(edit self) {
   claim @left_behind == old @left_behind
   claim if old @can_buy() {
-    @mine.drops == old @mine.drops + [old @dials.size]
-      and @mine.ground == (old @mine).played(old @dials).ground
-      and (@stage == :over) == (@purse < 10)
+    keeps_outcome(old @mine, old @dials, @mine) and (@stage == :over) == (@purse < 10)
   } else {
     identical(self, old self)
   }

@@ -38,14 +38,27 @@ pub Standing is Json
 // One treasure, and what has become of it. A stranded one counts as buried.
 pub data Lot is Json { ware: Ware, home: Spot, standing: Standing }
 
-pub fn Lot.treasure(self) -> Treasure { Treasure { kind: @ware.kind, home: @home } }
+pub fn Lot.treasure(self) -> Treasure {
+  claim result.kind == @ware.kind and result.home == @home
+
+  Treasure { kind: @ware.kind, home: @home }
+}
 
 fn Lot.takings(self) -> Size {
+  claim result == match (@standing, @ware.kind) {
+    (:sold, :pearl) => 40
+    (:sold, :ruby) => 60
+    (:sold, :ammonite) => 100
+    else => 0
+  }
+
   if @standing == :sold { @ware.worth } else { 0 }
 }
 
 // This treasure's part in a dig, unless it had gone before that began.
 pub fn Lot.in_dig(self, dig: Dig) -> Treasure? {
+  claim if result is some(found) { dig.treasures.has(found) and found.home == @home }
+
   dig.treasures.first_where(treasure => treasure.home == @home)
 }
 
@@ -83,6 +96,7 @@ pub spec fn undoes_nothing(before: Mine, after: Mine) -> Bool {
 
 pub fn Mine.new(level: Level) -> Mine {
   claim result.ground == level.planet.ground and result.drops.is_empty()
+  claim identical(result.spin, level.planet.spin)
   claim result.lots.size == level.planet.treasures.size and every i, lot in result.lots {
     lot.standing == :buried
       and lot.ware.kind == level.planet.treasures[i].kind
@@ -110,7 +124,7 @@ pub fn Mine.has_treasure(self) -> Bool { @lots.any(lot => lot.standing == :burie
 
 // What the next drop meets. It's a planet like any other, so every rule of a dig holds for it.
 pub fn Mine.planet(self, size: DropSize) -> Planet {
-  claim result.ground == @ground and result.units == size
+  claim result.ground == @ground and result.units == size and identical(result.spin, @spin)
   claim every treasure: Treasure {
     result.treasures.has(treasure)
       == any lot in @lots { lot.standing == :buried and lot.treasure() == treasure }
@@ -126,20 +140,25 @@ pub fn Mine.played(self, shot: Shot) -> Dig {
   dig
 }
 
+// The ground is as the dig left it. A treasure is sold just when the dig brings it up, and lost
+// just when the dig loses it.
+pub spec fn keeps_outcome(before: Mine, shot: Shot, after: Mine) -> Bool {
+  end = before.played(shot)
+  after.ground == end.ground
+    and identical(after.spin, before.spin)
+    and after.drops == before.drops + [shot.size]
+    and every i, lot in before.lots {
+      if lot.standing == :buried {
+        lot.in_dig(end) is some(treasure)
+          and (after.lots[i].standing == :sold) == (treasure.fate is :recovered(_))
+          and (after.lots[i].standing == :lost) == (treasure.fate == :lost)
+      }
+    }
+}
+
 // Throws a drop, and keeps all that comes of it.
 pub fn Mine.work(edit self, shot: Shot) {
-  spec end = (old self).played(shot)
-  claim @ground == end.ground and @drops == old @drops + [shot.size]
-
-  // A treasure is sold just when the dig brings it up, and lost just when the dig loses it.
-  claim every i, lot in old @lots {
-    if lot.standing == :buried {
-      lot.in_dig(end) is some(treasure)
-        and (@lots[i].standing == :sold) == (treasure.fate is :recovered(_))
-        and (@lots[i].standing == :lost) == (treasure.fate == :lost)
-    }
-  }
-
+  claim keeps_outcome(old self, shot, self)
   claim @spending() == old @spending() + price_of(shot.size) and @sales() >= old @sales()
 
   dig = @played(shot)
