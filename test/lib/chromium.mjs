@@ -127,6 +127,8 @@ export async function withTab(steps) {
     chromium.kill();
     await exited;
     server.close();
-    fs.rmSync(profile, { recursive: true, force: true, maxRetries: 10 });
+
+    // Chromium's helpers may still be saving. Unlike rmSync, this looks for new files at each retry.
+    await fs.promises.rm(profile, { recursive: true, force: true, maxRetries: 10 });
   }
 }
