@@ -14,7 +14,7 @@ It's a web page written in Stet, and drawn on 2D canvases. Stet's pages are expe
 - **Aim** by dragging on the planet, and walk by dragging in the sky. The three sliders do the same, and so do ← →, A and D, and W and S.
 - **Read the forecast.** The dots show the start of the drop's path. A green ring is a cave that will open and flood. A dashed violet one will open, but the tunnels so far and the dotted path join it to no water. An amber one is only cracked so far, and a red cross is a treasure that will be hit. The forecast stops before the drop does, which may yet strike water, widen a crack or hit a treasure.
 - **Treasures of one kind are numbered,** in the notebook's order, there and in the picture.
-- **Throw** with the button or Space. Each throw starts from an untouched planet, and the last one's path stays as a thin line to aim by.
+- **Throw** with the button or Space. In free play each throw starts from an untouched planet, and the last one's path stays as a thin line to aim by.
 - **Hint** tells you one of a winning throw's three numbers at a time.
 - **Space** throws, skips or aims again, even after a click or a tap on a button, which passes the focus to the button that throws. A button that's reached by Tab keeps Space, and the keys do nothing behind the help.
 
@@ -28,10 +28,10 @@ That's free play. Neither it nor an expedition changes the other's records.
 - **A fourth dial,** or Q and E, sets the drop's size, from 1,000 to 12,000 units by 500s. Each 100 units cost a coin, paid on throwing. Each planet starts at 0°, 45°, 50% and 5,000 units. The size falls to what the purse can afford once a dig's treasures are sold, and doesn't rise again by itself.
 - **A treasure is sold as it surfaces:** a pearl for 40, a ruby for 60 and an ammonite for 100. These planets have no crowns.
 - **Each drop meets the tunnels and water that earlier ones left,** and so does the forecast. A stranded treasure may yet rise, or be hit. A lost or sold one is gone, though the others keep their numbers. Once none is left, no drop can be bought there.
-- **A throw is final.** There's no Stop, and Escape skips to the end. Reloading or leaving mid-dig counts as skipping.
+- **A throw is final.** There's no Stop, and Escape skips to the end. Reloading or leaving mid-dig counts as skipping. Holding Space or Enter buys only one drop.
 - **Fly on** leaves the planet for good, between digs, and asks first if treasure remains.
-- **The expedition ends** on leaving the fifth planet, or when a dig ends with under 10 coins. The summary gives each visited planet's drops, spending and sales, the final purse and the best so far, and offers the same expedition afresh or a new one. An abandoned expedition has no final purse.
-- **The browser keeps one expedition and the best purse.** A reload, or a return from free play, shows what was left: the planet with its dials, the end of the last dig, or the summary. Tabs share it. A tab that has missed a throw, a flight or a new expedition catches up, and what was pressed in it does nothing.
+- **The expedition ends** on leaving the fifth planet, or when a dig ends with under 10 coins. The summary gives each visited planet's drops, spending and sales, the final purse and the best so far, and offers the same expedition afresh or a new one. Those two buttons do nothing for half a second after a dig ends, since they appear where Skip to the end was. An abandoned expedition has no final purse.
+- **The browser keeps one expedition and the best purse.** A reload, or a return from free play, shows what was left: the planet with its dials, the end of the last dig, or the summary. Tabs share it. A tab that has missed a throw, a flight or a new expedition catches up, and what was pressed or asked in it comes to nothing. If the browser can't save, the page says so, and the expedition lasts until a reload.
 - **Its address and link are `?expedition=N`.** That opens the kept expedition if it's N, and otherwise begins N, asking before it abandons an unfinished one. Declining opens the kept one, at its own address. An unreadable N gives free play.
 - **Entering from free play adds one step to the history,** and so does leaving. Throwing and flying on add none. An expedition that's begun from the summary takes over the finished one's step.
 
@@ -67,8 +67,17 @@ These are proved for every planet and every throw, of `Dig.advance` and `Dig.fin
 Three more are proved of the code around the dig.
 
 - **The hinted throw recovers every treasure that a planet has,** and an invented planet has at least two. This holds because a treasure is buried only after the whole dig has been played with it.
-- **A planet's number and a throw read back** from the text that's written for them in a link.
+- **A planet's number, a throw and an expedition's number read back** from the text that's written for them in a link.
 - **Recording a haul never lowers a best,** and changes no other planet's.
+
+These are proved of an expedition, through any moves.
+
+- **The purse is 200, less the drops thrown, plus the treasures sold, and is never negative.** A drop costs a coin for each 100 units. A planet's sales are 40, 60 or 100 for each of its treasures that's sold, so none counts twice.
+- **Nothing is undone.** At one planet no rock returns, no water drains, and a lost or sold treasure stays so. Flying on goes to the next planet, untouched, and the last one's figures never change again. Nor does anything once the expedition is over.
+- **A later drop is a dig like any other,** on the ground that the last one left, with just the treasures that remain. So the rules above hold for it. The ground is left as that dig ends, and a treasure is sold or lost just when the dig brings it up or loses it.
+- **A drop is sold just when** the expedition goes on and treasure remains. The expedition ends just when a dig leaves under 10 coins, or on leaving the fifth planet.
+- **A move that's made from an earlier turn changes nothing,** where each throw, flight or new expedition starts a turn. That each tab passes the turn that it's showing is only tested.
+- **The best purse never falls,** and is raised only by a final purse, to that figure.
 
 ### Where the proofs stop
 
@@ -77,6 +86,7 @@ Three more are proved of the code around the dig.
 - They count in ticks. That a tick is 1/300 of a second is tested.
 - They hold wherever the flight sends the drop, and say nothing of where that is.
 - None is about the page's own state, or what it draws.
+- They stop at the browser's storage. That an expedition reads back as it was saved is tested. A browser that's killed can lose its last minute of saves, and it has no lock, so of two tabs that save within a few milliseconds one may lose its move.
 
 ## What's only tested
 
@@ -84,11 +94,12 @@ Three more are proved of the code around the dig.
 - That a link goes on opening the same planet. Checksums pin the ground, the treasures and the hinted throw's tunnels for planets 1 to 110 and 99,999, and two links are replayed in Chromium. The page works out its own sines, so it doesn't depend on how a browser rounds them.
 - That each charted planet has all of its treasures, and that caves start out sealed.
 - That a watched dig comes to an end, that a passage is a shortest one, and that a skipped treasure takes the route that a watched one does.
-- That the forecast agrees with the dig.
+- That the forecast agrees with the dig, and that a green ring never ends dry.
 - Saving and loading the bests, in one tab or several.
+- That each press makes the expedition's move that it should, and that a reload, a visit to free play or a second tab undoes none. Generated expeditions are saved after every move beside a plain model, and two tabs play shuffled journeys. The summary's figures, the questions, and that neither kind of play changes the other's records are tested on the page.
 - The page: its controls, links and figures, and the picture, which tests read back pixel by pixel at sample points.
 - The address, the history and each planet's remembered throw, for which shuffled journeys are played beside a model. They also check that a haul counts only where it was dug.
-- That the picture comes back if the browser wipes its canvases, that a link is shown if it can't be copied, that Back from another page drops the dig, and that a quick Back after busy aiming skips no planet. A page test can't cause those, so the scripts in test/ do.
+- That the picture comes back if the browser wipes its canvases, that a link is shown if it can't be copied, that Back from another page drops the dig, or catches up with an expedition, and that a quick Back after busy aiming skips no planet. A page test can't cause those, so the scripts in test/ do.
 
 No test listens to the sound, or looks at the decoration, such as the sparks and trees.
 
@@ -107,8 +118,9 @@ No test listens to the sound, or looks at the decoration, such as the sparks and
 |-|-|
 | rules/ | The grid, the ground, the drop, passages and treasures, with their claims. dig.stet puts them together, and proofs/ has the longer proofs |
 | worlds/ | Geology, the charted and invented planets, and burying treasure |
-| state/ | What the page knows: the aim, the forecast, playback, progress and sound |
+| trade/ | An expedition's rules and claims: a mine, the purse, and the logbook that's saved |
+| state/ | What the page knows: the aim, the forecast, playback, progress and sound. voyage.stet joins it to the logbook |
 | paint/ | The painters for the three canvases |
 | views/ | The markup, the pointer and the keys |
 
-The page uses Stet's look, icons, dialog, toasts, tooltips and shortcuts. It leaves out extra/gestures and extra/zoomable, since the whole planet is always in view and a drag aims at a point, where those pan and zoom.
+The page uses Stet's look, icons, dialog, toasts, tooltips and shortcuts, and extra/data_table for the summary. It leaves out extra/gestures and extra/zoomable, since the whole planet is always in view and a drag aims at a point, where those pan and zoom.
