@@ -11,21 +11,28 @@ It's a web page written in Stet, and drawn on 2D canvases. Stet's pages are expe
 
 ## How to play
 
-- **Aim** by dragging on the planet, and walk by dragging in the sky. The three sliders do the same, and so do ← →, A and D, and W and S.
+- **Aim** by dragging on the planet, and walk by dragging in the sky. The first three dials do the same, and so do ← →, A and D, and W and S.
+- **Choose the drop's size** with the fourth dial, or Q and E, from 1,000 to 12,000 units by 500s. In free play a drop costs nothing, and each planet starts at a size of its own. Like the other dials, it can't be turned mid-dig, and turning it clears a finished dig away.
 - **Read the forecast.** The dots show the start of the drop's path. A green ring is a cave that will open and flood. A dashed violet one will open, but the tunnels so far and the dotted path join it to no water. An amber one is only cracked so far, and a red cross is a treasure that will be hit. The forecast stops before the drop does, which may yet strike water, widen a crack or hit a treasure.
 - **Treasures of one kind are numbered,** in the notebook's order, there and in the picture.
 - **Throw** with the button or Space. In free play each throw starts from an untouched planet, and the last one's path stays as a thin line to aim by.
-- **Hint** tells you one of a winning throw's three numbers at a time.
+- **Hint** tells you one of a winning throw's three numbers at a time. They're for the planet's own size, which it names while the dial is at another. Once all three are told, Hint also puts that size back, unless the throw wins at yours too.
 - **Space** throws, skips or aims again, even after a click or a tap on a button, which passes the focus to the button that throws. A button that's reached by Tab keeps Space, and the keys do nothing behind the help.
 
-There are eight charted planets, whose best hauls the browser remembers, and the dice invent more. The link button copies a planet and a throw for a friend.
+There are eight charted planets, whose best hauls, at any size, the browser remembers, and the dice invent more. The link button copies a planet, a throw and a size for a friend.
 
-That's free play. Neither it nor an expedition changes the other's records.
+That's free play. Neither it nor an expedition changes the other's records, and a size never carries over between them, or from one planet to another.
+
+These must always hold:
+
+- A link opens the very drop that was on the dials, and one with no size plays as it did before there was a dial.
+- The same throw and size dig an untouched planet the same way in free play as on an expedition.
+- Free play never changes an expedition or its purse.
 
 ## Expeditions
 
 - **The Expedition button** resumes the unfinished expedition, or begins a random one. Expedition N, from 9 to 99,995, visits planets N to N+4 in order, with no hints. The purse starts at 200 coins.
-- **A fourth dial,** or Q and E, sets the drop's size, from 1,000 to 12,000 units by 500s. Each 100 units cost a coin, paid on throwing. Each planet starts at 0°, 45°, 50% and 5,000 units. The size falls to what the purse can afford once a dig's treasures are sold, and doesn't rise again by itself.
+- **A drop has to be bought.** Each 100 units on the Size dial cost a coin, paid on throwing. Each planet starts at 0°, 45°, 50% and 5,000 units. The size falls to what the purse can afford once a dig's treasures are sold, and doesn't rise again by itself.
 - **A treasure is sold as it surfaces:** a pearl for 40, a ruby for 60 and an ammonite for 100. These planets have no crowns.
 - **Each drop meets the tunnels and water that earlier ones left,** and so does the forecast. A stranded treasure may yet rise, or be hit. A lost or sold one is gone, though the others keep their numbers. Once none is left, no drop can be bought there.
 - **A throw is final.** There's no Stop, and Escape skips to the end. Reloading or leaving mid-dig counts as skipping. Holding Space or Enter buys only one drop.
@@ -43,10 +50,10 @@ These must always hold:
 
 ## The address and the history in free play
 
-- Within a second of a change to the throw, the address names the planet and the throw, as the link button writes them. Aiming, hints and throwing add no steps to the browser's history.
-- Going to another planet, by its button, the dice or Next planet, adds one step. The step that's left keeps the throw that was on the dials.
-- Back, Forward and a reload open the planet and the throw in the address, ready to aim, so they may miss a change that's less than a second old. A dig that's under way is dropped, as it is by Stop. A planet that can't be read is Pebble, and a throw that can't be read is 0°, 45°, 50%.
-- Until the page is reloaded or closed, going to a planet by a button gives the throw that it was last left with, even if it was left by Back or Forward. One that hasn't been visited starts at 0°, 45°, 50%.
+- Within a second of a change to a dial, the address names the planet and the throw, as the link button writes them. It ends with `&size=N` just when the size isn't the planet's own. Aiming, sizing, hints and throwing add no steps to the browser's history.
+- Going to another planet, by its button, the dice or Next planet, adds one step. The step that's left keeps the throw and the size that were on the dials.
+- Back, Forward and a reload open the planet, the throw and the size in the address, ready to aim, so they may miss a change that's less than a second old. A dig that's under way is dropped, as it is by Stop. A planet that can't be read is Pebble, a throw that can't be read is 0°, 45°, 50%, and a size that's missing or that the dial can't show is the planet's own.
+- Until the page is reloaded or closed, going to a planet by a button gives the throw and the size that it was last left with, even if it was left by Back or Forward. One that hasn't been visited starts at 0°, 45°, 50% and its own size.
 - A change of planet ends any drag, and starts the hints and the last path's line afresh.
 - Next planet appears where Stop was, so it does nothing for half a second after a dig ends.
 
