@@ -57,7 +57,7 @@ main {
 
 .dial {
   display: grid;
-  grid-template-columns: 4rem auto minmax(0, 1fr) auto 2.6rem;
+  grid-template-columns: 4rem auto minmax(0, 1fr) auto 3rem;
   align-items: center;
   gap: 0.2rem;
   margin: 0;
@@ -128,7 +128,6 @@ main {
 :is(.purse, .summary) dd { margin: 0; font-size: 1rem; font-weight: 650; line-height: 1.2; white-space: nowrap; }
 .notebook .coins { color: var(--gold); }
 .treasures .coins { display: block; font-size: 0.8rem; line-height: 1; }
-.expedition .dial { grid-template-columns: 4rem auto minmax(0, 1fr) auto 3rem; }
 #go[aria-disabled="true"] { background: none; box-shadow: inset 0 0 0 1px var(--line); color: var(--muted-foreground); cursor: default; }
 
 .summary table { width: 100%; min-width: 0; table-layout: auto; font-size: 0.85rem; }

@@ -17,7 +17,7 @@ await withTab(async tab => {
 
   assert.deepEqual(
     await tab.run(texts, "h2, .reading, #go"),
-    ["Onion", "205°", "58°", "68%", "Throw the drop"],
+    ["Onion", "205°", "58°", "68%", "12,000", "Throw the drop"],
   );
   if (!await tab.run(() => window.wasWoken)) {
     fs.writeFileSync(process.env.SKIP_FILE, "This Chromium loaded the page again, and didn't wake it.");

@@ -102,7 +102,7 @@ test "a throw is final, whether it's escaped, reloaded or left" {
     "reload" => tab.reload()
     else => {
       tab.click("Pebble, best 0 of 2")
-      expect dials(tab) == ["0°", "45°", "50%"] and tab.is_visible("Hint")
+      expect dials(tab) == ["0°", "45°", "50%", "7,500"] and tab.is_visible("Hint")
       tab.back()
     }
   }

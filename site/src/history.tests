@@ -17,7 +17,7 @@ test "the address follows the dials, so a reload keeps the throw" {
   wait(1s)
   expect tab.address() == "/?planet=8&throw=205_58_68"
   tab.reload()
-  expect showing(tab) == "Onion 205° 58° 68%"
+  expect showing(tab) == "Onion 205° 58° 68% 12,000"
   throw_and_skip(tab)
   expect remarks(tab).count(remark => remark == "Recovered") == 5
 }
@@ -27,13 +27,13 @@ test "a planet keeps a throw that was changed just before leaving, for its butto
   tab = open_game(address: "/?planet=8&throw=205_58_68")
   tab.press("w")
   tab.click("Pebble, best 0 of 2")
-  expect showing(tab) == "Pebble 0° 45° 50%"
+  expect showing(tab) == "Pebble 0° 45° 50% 7,500"
   tab.click("Onion, best 0 of 5")
-  expect showing(tab) == "Onion 205° 58° 69%"
+  expect showing(tab) == "Onion 205° 58° 69% 12,000"
   tab.back()
-  expect showing(tab) == "Pebble 0° 45° 50%"
+  expect showing(tab) == "Pebble 0° 45° 50% 7,500"
   tab.back()
-  expect showing(tab) == "Onion 205° 58° 69%"
+  expect showing(tab) == "Onion 205° 58° 69% 12,000"
 }
 
 test "Back and Forward go between the planets that the dice gave" {
@@ -42,7 +42,7 @@ test "Back and Forward go between the planets that the dice gave" {
   tab.click("An uncharted planet")
   rolled = tab.texts(css(".notebook"))
   tab.back()
-  expect showing(tab) == "Dizzy Button 103° -60° 50%"
+  expect showing(tab) == "Dizzy Button 103° -60° 50% 9,500"
   tab.forward()
   expect tab.texts(css(".notebook")) == rolled
 }
@@ -56,7 +56,7 @@ test "Back drops a dig that's under way, and its haul counts nowhere" {
   wait(2s)
   tab.back()
   wait(500ms)
-  expect showing(tab) == "Pebble 0° 45° 50%" and tab.is_visible("Throw the drop")
+  expect showing(tab) == "Pebble 0° 45° 50% 7,500" and tab.is_visible("Throw the drop")
   expect_picture_of(tab, atlas.level(1).planet.ground)
   wait(1m)
   expect tab.is_visible("Pebble, best 0 of 2") and tab.is_visible("Onion, best 0 of 5")
@@ -81,9 +81,9 @@ test "a long drag ends up in the address, and adds no steps" {
   tab.click("Onion, best 0 of 5")
   drag_about(tab, 20)
   wait(1s)
-  expect showing(tab) == "Onion 0° 0° 40%" and tab.address() == "/?planet=8&throw=0_0_40"
+  expect showing(tab) == "Onion 0° 0° 40% 12,000" and tab.address() == "/?planet=8&throw=0_0_40"
   tab.back()
-  expect showing(tab) == "Pebble 0° 45° 50%"
+  expect showing(tab) == "Pebble 0° 45° 50% 7,500"
 }
 
 test "a step that's taken straight after a long drag is there at once, for Back" {
@@ -94,9 +94,9 @@ test "a step that's taken straight after a long drag is there at once, for Back"
   tab.click("Thirst, best 0 of 3")
   tab.back()
   wait(1s)
-  expect showing(tab) == "Dumpling 0° 0° 40%"
+  expect showing(tab) == "Dumpling 0° 0° 40% 9,000"
   tab.forward()
-  expect showing(tab) == "Thirst 0° 45° 50%"
+  expect showing(tab) == "Thirst 0° 45° 50% 7,000"
 }
 
 test "a change just before Back stays with its own planet" {
@@ -106,9 +106,9 @@ test "a change just before Back stays with its own planet" {
   for _ in 0..3 { tab.press("w") }
   tab.back()
   wait(1s)
-  expect showing(tab) == "Pebble 0° 45° 50%" and tab.address() == "/?planet=1&throw=0_45_50"
+  expect showing(tab) == "Pebble 0° 45° 50% 7,500" and tab.address() == "/?planet=1&throw=0_45_50"
   tab.click("Dumpling, best 0 of 3")
-  expect showing(tab) == "Dumpling 0° 45° 53%"
+  expect showing(tab) == "Dumpling 0° 45° 53% 9,000"
 }
 
 test "Back ends a drag, which would otherwise change another planet's throw" {
@@ -118,9 +118,9 @@ test "Back ends a drag, which would otherwise change another planet's throw" {
   tab.click("Dumpling, best 0 of 3")
   tab.point_at(dragged, 100.0, 8.0)
   tab.pointer_down()
-  expect showing(tab) != "Dumpling 0° 45° 50%"
+  expect showing(tab) != "Dumpling 0° 45° 50% 9,000"
   tab.back()
   tab.point_at(dragged, 120.0, 8.0)
   tab.pointer_up()
-  expect showing(tab) == "Pebble 10° 20° 30%" and tab.value("Strength") == "30"
+  expect showing(tab) == "Pebble 10° 20° 30% 7,500" and tab.value("Strength") == "30"
 }

@@ -153,7 +153,7 @@ fn Model.expect_page(self, tab: BrowserTab) {
     expect number_in(tab.texts(css("hgroup p"))[0]) == planet
   }
 
-  expect dials(tab) == ["{throw.stand}°", "{throw.angle}°", "{throw.strength}%"]
+  expect dials(tab)[..3] == ["{throw.stand}°", "{throw.angle}°", "{throw.strength}%"]
   expect sliders(tab) == throw
   expect status(tab).starts_with("The chemist's notes") == (@has_hints and tab.is_visible("Hint"))
 }

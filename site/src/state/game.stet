@@ -1,4 +1,4 @@
-// The planet that's being played, the throw, and the dig that it starts. On an expedition, the
+// The planet that's being played, the dials, and the dig that they start. On an expedition, the
 // first two come from voyage.stet.
 import browser
 import router
@@ -7,7 +7,7 @@ import ../rules/dig { Mark, Phase, Planet }
 import ../rules/drop { Tally }
 import ../rules/flight { Throw, first_throw }
 import ../rules/ground { rocks }
-import ../trade/mine { Shot, largest_drop, smallest_drop }
+import ../trade/mine { DropSize, Shot, largest_drop, smallest_drop }
 import ../worlds/atlas { PlanetNumber }
 import ./aim { Dial }
 import ./forecast { Forecast }
@@ -26,16 +26,21 @@ pub live progress = storage.slot("progress", Progress {})
 var free_number: PlanetNumber = planet_in_address()
 var free_throw = throw_in_address()
 
+// While this is none, the drop has the planet's own size.
+var free_size: DropSize? = none
+
 pub live is_free_play = voyage.current is none
 pub live number: PlanetNumber = voyage.current?.planet_number() else @free_number
 pub live level = atlas.level(@number)
 pub live throw = voyage.shot?.throw else @free_throw
+pub live size = voyage.shot?.size else @planet.units
 
 // Free play and an expedition can be at the same planet, and this tells them apart.
 pub live place = "{@number} {@is_free_play}"
 
 // What the next drop meets.
-pub live planet: Planet = voyage.current.map(it => it.mine.planet(it.dials.size)) else @level.planet
+pub live planet: Planet = voyage.current.map(it => it.mine.planet(it.dials.size))
+  else Planet { ..@level.planet, units: @free_size else @level.planet.units }
 
 // The throw that each planet was last left with.
 var left_with = Map<PlanetNumber, Throw>()
@@ -74,6 +79,7 @@ fn open(planet: PlanetNumber, new_throw: Throw) {
   voyage.leave()
   @free_number = planet
   @free_throw = new_throw
+  @free_size = none
 }
 
 // Puts away what was showing, for another planet or an expedition's dig.
@@ -128,10 +134,13 @@ pub fn aim(new_throw: Throw) {
 
 pub fn turn(dial: Dial, steps: Int) { aim(dial.set(@throw, dial.reading(@throw) + steps)) }
 
-// Only an expedition has this dial, which stops at its limits.
+// This dial stops at its limits.
 pub fn set_size(units: Int) {
   if not @can_aim { return }
-  voyage.aim(Shot { throw: @throw, size: units.clamp(smallest_drop, largest_drop) })
+  new_size: DropSize = units.clamp(smallest_drop, largest_drop)
+  if not @is_free_play { return voyage.aim(Shot { throw: @throw, size: new_size }) }
+  clear_dig()
+  @free_size = new_size
 }
 
 // Tells one more dial, and sets all those that have been told.

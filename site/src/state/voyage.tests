@@ -42,11 +42,12 @@ test "the button begins an expedition in one step, and nothing that's done there
   expect tab.address() == address and figures(tab)[0] == "Planet 2 of 5"
 
   tab.back()
-  expect showing(tab) == "Dumpling" and dials(tab) == ["10°", "20°", "32%"]
+  expect showing(tab) == "Dumpling" and dials(tab) == ["10°", "20°", "32%", "9,000"]
   if each(true, false) { tab.forward() } else { tab.click("Expedition") }
   expect showing(tab) == second_planet and tab.address() == address
   tab.click("Dumpling, best 0 of 3")
-  expect dials(tab) == ["10°", "20°", "32%"] and tab.address() == "/?planet=2&throw=10_20_32"
+  expect dials(tab) == ["10°", "20°", "32%", "9,000"]
+    and tab.address() == "/?planet=2&throw=10_20_32"
 }
 
 test "a link to another expedition asks before it abandons an unfinished one" {

@@ -90,17 +90,15 @@ view Dials() {
       on.set={game.aim(dial.set(game.throw, value))}
     />
   }
-  if voyage.shot is some(shot) {
-    <Slider
-      id="size"
-      label="Size"
-      least={smallest_drop}
-      most={largest_drop}
-      step={size_step}
-      reading={shot.size}
-      on.set={game.set_size(value)}
-    />
-  }
+  <Slider
+    id="size"
+    label="Size"
+    least={smallest_drop}
+    most={largest_drop}
+    step={size_step}
+    reading={game.size}
+    on.set={game.set_size(value)}
+  />
 }
 
 view Slider(

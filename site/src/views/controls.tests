@@ -9,7 +9,7 @@ test "the sliders and their buttons set the throw" {
   tab.type("Angle", "-30")
   tab.type("Strength", "100")
   tab.click("Increase strength")
-  expect dials(tab) == ["359°", "-30°", "100%"]
+  expect dials(tab) == ["359°", "-30°", "100%", "7,500"]
 }
 
 test "a double click throws the drop without skipping the dig" {
@@ -33,14 +33,14 @@ test "turning a dial after a dig goes back to aiming" {
   tab.click("Skip to the end")
   expect tab.is_visible("Aim again")
   tab.click("Increase angle")
-  expect tab.is_visible("Throw the drop") and dials(tab) == ["0°", "46°", "50%"]
+  expect tab.is_visible("Throw the drop") and dials(tab) == ["0°", "46°", "50%", "7,500"]
 }
 
 test "each hint sets one more dial, and three make a perfect throw" {
   tab = open_game()
   tab.click("Dumpling, best 0 of 3")
   tab.click("Hint")
-  expect dials(tab) == ["70°", "45°", "50%"]
+  expect dials(tab) == ["70°", "45°", "50%", "9,000"]
   expect status(tab) == "The chemist's notes say: position 70°."
 
   for _ in 0..3 { tab.click("Hint") }

@@ -35,15 +35,13 @@ test "the help says when a drop boils away" {
 }
 
 test "the help gives an expedition's prices, and the keys of whichever play it's opened from" {
-  (address, escape, extra) = each(
-    ("/", "Stop the dig", "Take a hint"),
-    ("/?expedition=9", "Skip to the end", "Choose a larger drop"),
-  )
+  (address, escape, has_hints) =
+    each(("/", "Stop the dig", true), ("/?expedition=9", "Skip to the end", false))
   tab = open_game(address: address)
   help = rules(tab)
   expect help.contains("each 100 units cost a coin") and help.contains("A throw is final")
   for ware in Ware.all { expect help.contains("{ware.name} for {ware.worth}") }
   keys = tab.texts(css(".shortcuts")).join("")
-  expect keys.contains(escape) and keys.contains(extra)
-  expect keys.contains("hint") != keys.contains("larger")
+  expect keys.contains(escape) and keys.contains("Take a hint") == has_hints
+  expect keys.contains("Choose a larger drop") and keys.contains("Choose a smaller drop")
 }

@@ -9,14 +9,14 @@ test "the keys turn the dials, and go on while they're held" {
   tab.key_down("w")
   tab.key_repeat("w")
   tab.key_repeat("w")
-  expect dials(tab) == ["359°", "46°", "52%"]
+  expect dials(tab) == ["359°", "46°", "52%", "7,500"]
 }
 
 test "a slider keeps its arrows, and a button keeps Space" {
   tab = open_game()
   tab.press_in("Strength", "right")
   tab.press_in("Increase angle", "space")
-  expect dials(tab) == ["0°", "46°", "51%"] and tab.is_visible("Throw the drop")
+  expect dials(tab) == ["0°", "46°", "51%", "7,500"] and tab.is_visible("Throw the drop")
 }
 
 test "holding Space throws just once, and Escape stops the dig" {
@@ -44,7 +44,7 @@ test "a throw in the middle of a drag ends the drag" {
   wait(500ms)
   tab.press("space")
   tab.point_at(css(".stage"), left + 50.0, top)
-  expect tab.is_visible("Aim again") and dials(tab) == ["0°", "0°", "40%"]
+  expect tab.is_visible("Aim again") and dials(tab) == ["0°", "0°", "40%", "7,500"]
 }
 
 test "the keys do nothing behind the help, and Escape closes it" {
@@ -53,20 +53,21 @@ test "the keys do nothing behind the help, and Escape closes it" {
   tab.press("w")
   expect tab.is_visible(role(:dialog))
   tab.press("escape")
-  expect not tab.is_visible(role(:dialog)) and dials(tab) == ["0°", "45°", "50%"]
+  expect not tab.is_visible(role(:dialog)) and dials(tab) == ["0°", "45°", "50%", "7,500"]
 }
 
 test "the keys can't steer a dig, or throw it away" {
   tab = open_game()
   for key in ["space", "left", "d", "w"] { tab.press(key) }
-  expect dials(tab) == ["0°", "45°", "50%"] and tab.is_visible("Skip to the end")
+  expect dials(tab) == ["0°", "45°", "50%", "7,500"] and tab.is_visible("Skip to the end")
 }
 
 test "Space throws after a click on Hint, and takes no second hint" {
   tab = open_game()
   tab.click("Hint")
   tab.press("space")
-  expect tab.texts(css("#go")) == ["Skip to the end"] and dials(tab) == ["3°", "45°", "50%"]
+  expect tab.texts(css("#go")) == ["Skip to the end"]
+    and dials(tab) == ["3°", "45°", "50%", "7,500"]
   tab.press("space")
   expect remarks(tab) == ["Recovered", "Recovered"]
   tab.click("Aim again")
@@ -77,7 +78,8 @@ test "Space throws after a click on a dial's button, and doesn't turn the dial a
   tab = open_game()
   tab.click("Increase angle")
   tab.press("space")
-  expect dials(tab) == ["0°", "46°", "50%"] and tab.texts(css("#go")) == ["Skip to the end"]
+  expect dials(tab) == ["0°", "46°", "50%", "7,500"]
+    and tab.texts(css("#go")) == ["Skip to the end"]
 }
 
 fn tab_to(tab: BrowserTab, target: Str) {
@@ -150,7 +152,7 @@ test "once the help is closed, its button keeps Space only if nothing was clicke
   expect tab.is_visible(role(:dialog))
   for key in ["w", "h"] { tab.press(key) }
   if closer == "click" { tab.click("Close") } else { tab.press(closer) }
-  expect dials(tab) == ["0°", "45°", "50%"] and tab.is_visible("Throw the drop")
+  expect dials(tab) == ["0°", "45°", "50%", "7,500"] and tab.is_visible("Throw the drop")
 
   if opener == "click" or closer == "click" {
     expect_space_to_go(tab)
@@ -169,7 +171,7 @@ test "Space throws after a click on a toast's button, which lets no keys behind 
   tab.click("Dismiss")
   if is_help_open {
     tab.press("w")
-    expect dials(tab) == ["0°", "45°", "50%"]
+    expect dials(tab) == ["0°", "45°", "50%", "7,500"]
     tab.click("Close")
   }
 
@@ -182,7 +184,7 @@ test "a button that was clicked keeps Space once it's reached by Tab" {
   tab.click("Increase angle")
   tab_to(tab, "Increase angle")
   for _ in 0..2 { tab.press("space") }
-  expect dials(tab) == ["0°", "48°", "50%"] and tab.is_visible("Throw the drop")
+  expect dials(tab) == ["0°", "48°", "50%", "7,500"] and tab.is_visible("Throw the drop")
 }
 
 test "a click doesn't scroll to the button that throws" {

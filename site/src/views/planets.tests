@@ -12,7 +12,7 @@ test "choosing a planet in the middle of a dig starts afresh there" {
   tab.click("Dumpling, best 0 of 3")
   wait(500ms)
   expect tab.texts(css("h2")) == ["Dumpling"] and remarks(tab).size == 3
-  expect tab.is_focused("Throw the drop") and dials(tab) == ["0°", "45°", "50%"]
+  expect tab.is_focused("Throw the drop") and dials(tab) == ["0°", "45°", "50%", "9,000"]
   expect looks_like(tab, 0, 0) == "chalk" and looks_like(tab, 0, -45) == "clay"
 }
 

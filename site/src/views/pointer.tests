@@ -10,7 +10,7 @@ test "a drag on the planet aims, and the pointer is ignored once it's lifted" {
   point_at(tab, 0.0, -61.0)
   tab.pointer_up()
   point_at(tab, 30.0, 30.0)
-  expect dials(tab) == ["0°", "0°", "40%"]
+  expect dials(tab) == ["0°", "0°", "40%", "7,500"]
 }
 
 test "a drag in the sky walks the chemist, and takes the drop with her" {
@@ -20,7 +20,7 @@ test "a drag in the sky walks the chemist, and takes the drop with her" {
   point_at(tab, -100.0, 0.0)
   tab.pointer_up()
   wait(500ms)
-  expect dials(tab) == ["270°", "45°", "50%"]
+  expect dials(tab) == ["270°", "45°", "50%", "7,500"]
   expect color_at(tab, "figures", -93, 0).g == 255
 }
 
@@ -30,7 +30,7 @@ test "a press during a dig changes nothing" {
   point_at(tab, 0.0, 100.0)
   tab.pointer_down()
   tab.pointer_up()
-  expect dials(tab) == ["0°", "45°", "50%"] and tab.is_visible("Skip to the end")
+  expect dials(tab) == ["0°", "45°", "50%", "7,500"] and tab.is_visible("Skip to the end")
 }
 
 test "a second finger is ignored, and an interrupted drag is undone" {
@@ -38,9 +38,9 @@ test "a second finger is ignored, and an interrupted drag is undone" {
   (left, top) = pixel_of(tab, 0.0, -61.0)
   tab.finger_down(css(".stage"), left, top)
   tab.finger_down(css(".stage"), left + 100.0, top + 100.0, finger: 2)
-  expect dials(tab) == ["0°", "0°", "40%"]
+  expect dials(tab) == ["0°", "0°", "40%", "7,500"]
   tab.cancel_touch()
-  expect dials(tab) == ["0°", "45°", "50%"]
+  expect dials(tab) == ["0°", "45°", "50%", "7,500"]
 }
 
 // If something takes the button's release, the browser says only that the capture is over.
@@ -50,7 +50,7 @@ test "a drag ends even if its release is never heard" {
   tab.pointer_down()
   tab.fire_event(css(".stage"), "lostpointercapture")
   point_at(tab, 30.0, 30.0)
-  expect dials(tab) == ["0°", "0°", "40%"]
+  expect dials(tab) == ["0°", "0°", "40%", "7,500"]
 }
 
 type Ending = released | released_outside | canceled | capture_lost | thrown
@@ -73,7 +73,7 @@ test "the pointer changes the throw while a drag lasts, and not after it, howeve
   ending = each(Ending.released, :released_outside, :canceled, :capture_lost, :thrown)
 
   // A drag that starts on the planet aims, and one that starts in the sky walks.
-  (start_y, dragged) = each((20.0, "0° -45° 100%"), (100.0, "311° 45° 50%"))
+  (start_y, dragged) = each((20.0, "0° -45° 100% 7,500"), (100.0, "311° 45° 50% 7,500"))
   tab = open_game()
   point_at(tab, 20.0, start_y)
   tab.pointer_down()
@@ -96,5 +96,5 @@ test "a finger's drag lasts until it's lifted, and the next finger starts anothe
     tab.finger_up()
   }
 
-  expect dials(tab) == ["270°", "0°", "40%"]
+  expect dials(tab) == ["270°", "0°", "40%", "7,500"]
 }

@@ -9,6 +9,7 @@ test "a copied link opens the same planet, and its throw digs the same way" {
   tab = open_game()
   tab.click("An uncharted planet")
   set_dials(tab, Throw { stand: 200, angle: -33, strength: 71 })
+  size = dials(tab)[3]
   tab.click("Copy a link to this throw")
   expect tab.is_visible("Copied a link to this throw.")
   throw_and_skip(tab)
@@ -16,7 +17,7 @@ test "a copied link opens the same planet, and its throw digs the same way" {
 
   (_, query) = (tab.copied() else "").cut('?')
   tab.visit("/?{query else ""}")
-  expect dials(tab) == ["200°", "-33°", "71%"]
+  expect dials(tab) == ["200°", "-33°", "71%", size]
   throw_and_skip(tab)
   expect tab.texts(css(".notebook")) == notebook
 }
@@ -47,5 +48,5 @@ test "a reload stays on the planet that was chosen" {
 
 test "a broken link opens the first planet" {
   tab = open_game(address: "/?planet=0&throw=999_x")
-  expect tab.texts(css("h2")) == ["Pebble"] and dials(tab) == ["0°", "45°", "50%"]
+  expect tab.texts(css("h2")) == ["Pebble"] and dials(tab) == ["0°", "45°", "50%", "7,500"]
 }
