@@ -57,7 +57,7 @@ main {
 
 .dial {
   display: grid;
-  grid-template-columns: 4rem auto minmax(0, 1fr) auto 3rem;
+  grid-template-columns: 4rem auto minmax(0, 1fr) auto 3.1rem;
   align-items: center;
   gap: 0.2rem;
   margin: 0;
@@ -209,9 +209,9 @@ dialog.confirm { border: 1px solid var(--line); background: #13152e; }
   .bar { flex-wrap: wrap; }
   .planets { order: 1; justify-content: space-between; gap: 0; width: 100%; }
   main { grid-template-columns: minmax(0, 1fr); padding: 0 0 0.75rem; }
-  .stage { width: min(100%, 62dvh); }
 
-  /* The purse and the fourth dial take some of the planet's room. */
+  /* The planet leaves room for the dials and the buttons, and on an expedition for the purse. */
+  .stage { width: min(100%, 62dvh, max(100dvh - 21.75rem, 12.5rem)); }
   main:has(.expedition) .stage { width: min(100%, 62dvh, max(100dvh - 26rem, 17rem)); }
   .notebook { width: min(100% - 1.5rem, 34rem); }
 }
@@ -221,6 +221,13 @@ dialog.confirm { border: 1px solid var(--line); background: #13152e; }
   :root { --bar-height: 3rem; --notebook-width: 20rem; }
   .stage { position: sticky; top: 0; align-self: start; }
   .notebook { margin-block: 0.5rem; }
+}
+
+/* The largest phones are too wide on their sides to count as small screens. */
+@media (max-width: 60rem) and (max-height: 32rem) and (orientation: landscape) {
+  .notebook:not(.expedition) > .throwing { order: -2; padding-top: 0.4rem; border-top: 0; }
+  .notebook:not(.expedition) > .treasures { order: -1; }
+  .notebook:not(.expedition) > hgroup { border-top: 1px solid var(--line); }
 }
 
 /* A phone on its side has no room for the title as well as the buttons. */

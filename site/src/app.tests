@@ -66,6 +66,18 @@ test "on a phone, the planet and the button that throws are both on the first sc
     and button.y + button.height <= F64(height)
 }
 
+// A touch screen has taller buttons, and a browser's own bars take some of the height.
+test "on a short phone, or one on its side, all four dials and that button are there too" {
+  set_time_limit(120s)
+  tab = open_game(address: "/?planet=8", has_touch_screen: true)
+  for (width, height) in [(390, 664), (360, 640), (375, 553), (320, 568), (667, 320), (932, 430)] {
+    tab.resize(width, height)
+    expect not tab.overflows_horizontally(css("html, .dial, .reading"))
+    expect tab.bounding_box(css(".stage")).width >= 200.0
+    for box in tab.bounding_boxes(css(".dial, #go")) { expect box.y + box.height <= F64(height) }
+  }
+}
+
 test "random clicks and keys never break the page" {
   set_time_limit(3m)
   open_game().run_random_steps(60)
