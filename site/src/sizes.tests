@@ -10,6 +10,7 @@ import ./worlds/atlas
 with test_tabs
 
 fn size(tab: BrowserTab) -> Text { dials(tab)[3] }
+fn showing(tab: BrowserTab) -> Text { (tab.texts(css("h2")) + [size(tab)]).join(" ") }
 
 test "a planet starts at its own size, with no purse or price, and the dial stops at its limits" {
   set_time_limit(120s)
@@ -86,4 +87,104 @@ test "a size never passes between free play and an expedition, which is left as 
   expect tab.texts(css("h2")) == ["Dizzy Button"]
   expect purse(tab) == "80 coins" and size(tab) == "8,000"
   expect_picture_of(tab, mine.ground)
+  tab.back()
+  expect showing(tab) == "Pebble 12,000"
+}
+
+test "the address and the link end with a size that isn't the planet's own, and add no step" {
+  set_time_limit(120s)
+  tab = open_game(address: "/?planet=2")
+  tab.click("Pebble, best 0 of 2")
+  for (units, ending) in [(3000, "&size=3000"), (7500, "")] {
+    // The address can't keep up with these, and has to end up with the last.
+    for setting in [12_000, 1000, units] { tab.type("Size", "{setting}") }
+    tab.click("Copy a link to this throw")
+    expect (tab.copied() else "").ends_with("/?planet=1&throw=0_45_50{ending}")
+    wait(1s)
+    expect tab.address() == "/?planet=1&throw=0_45_50{ending}"
+  }
+
+  tab.back()
+  expect showing(tab) == "Dumpling 9,000"
+}
+
+test "a link's size is dug, and its haul counts toward the best" {
+  set_time_limit(120s)
+  tab = open_game(address: "/?planet=1&throw=0_45_50&size=6500")
+  throw_and_skip(tab)
+  expect ledger(tab)[2..] == ["1,345 cells", "1,550 cells", "411 cells"]
+  expect remarks(tab) == ["Passage too narrow", "Recovered"]
+  expect tab.is_visible("Pebble, best 1 of 2")
+
+  tab.type("Size", "12000")
+  throw_and_skip(tab)
+  expect ledger(tab)[2..] == ["2,631 cells", "3,319 cells", "546 cells"]
+  expect remarks(tab) == ["Dissolved", "Dissolved"] and tab.is_visible("Pebble, best 1 of 2")
+}
+
+test "each planet keeps its size for Back, Forward and a reload, and until then for its button" {
+  set_time_limit(120s)
+  tab = open_game()
+  tab.type("Size", "3000")
+  tab.click("Dumpling, best 0 of 3")
+  expect showing(tab) == "Dumpling 9,000"
+  tab.type("Size", "2000")
+  wait(1s)
+  tab.back()
+  expect showing(tab) == "Pebble 3,000"
+  tab.forward()
+  expect showing(tab) == "Dumpling 2,000"
+
+  is_reloaded = each(false, true)
+  if is_reloaded { tab.reload() }
+  expect showing(tab) == "Dumpling 2,000"
+  tab.click("Pebble, best 0 of 2")
+  expect showing(tab) == if is_reloaded { "Pebble 7,500" } else { "Pebble 3,000" }
+}
+
+test "a size that can't be read is the planet's own, and one that can outlasts a broken throw" {
+  set_time_limit(120s)
+  tab = open_game(address: "/?planet=2&throw=x&size=2000")
+  expect dials(tab) == ["0°", "45°", "50%", "2,000"]
+  for text in ["500", "12500", "3250", "-3000", "x", "", "9000"] {
+    tab.visit("/?planet=2&throw=10_20_30&size={text}")
+    expect showing(tab) == "Dumpling 9,000" and dials(tab)[..3] == ["10°", "20°", "30%"]
+    tab.click("Copy a link to this throw")
+    expect (tab.copied() else "").ends_with("/?planet=2&throw=10_20_30")
+  }
+}
+
+test "a throw and a size dig the same in free play as on an expedition" {
+  set_time_limit(120s)
+  eaten: List<Text> = ["0 units", "1 wasted", "1,207 cells", "1,231 cells", "266 cells"]
+  tab = open_game(address: "/?planet=9&throw=240_-80_80&size=5000")
+  throw_and_skip(tab)
+  expect ledger(tab) == eaten and remarks(tab) == ["Passage too narrow", "Recovered", "Recovered"]
+
+  tab.visit("/?expedition=9")
+  buy_and_skip(tab, shot(240, -80, 80, 5000))
+  expect ledger(tab) == eaten and remarks(tab) == ["Passage too narrow", "Sold", "Sold"]
+
+  tab.visit("/?planet=9&throw=240_-80_80")
+  expect size(tab) == "9,500"
+  throw_and_skip(tab)
+  expect ledger(tab)[2..] == ["2,111 cells", "2,354 cells", "536 cells"]
+  expect remarks(tab) == ["Recovered", "Recovered", "Dissolved"]
+}
+
+test "at an expedition's own planet, each kind of play keeps its size" {
+  set_time_limit(120s)
+  tab = open_game(address: "/?expedition=9")
+  tab.type("Size", "2000")
+  tab.visit("/?planet=9&throw=0_45_50&size=11000")
+  tab.press("q")
+  tab.click("Expedition")
+  expect showing(tab) == "Dizzy Button 2,000"
+  tab.press("e")
+  wait(1s)
+  expect tab.address() == "/?expedition=9"
+  tab.back()
+  expect showing(tab) == "Dizzy Button 10,500"
+  tab.forward()
+  expect showing(tab) == "Dizzy Button 2,500"
 }

@@ -27,11 +27,12 @@ var free_number: PlanetNumber = planet_in_address()
 var free_throw = throw_in_address()
 
 // While this is none, the drop has the planet's own size.
-var free_size: DropSize? = none
+var free_size = size_in_address()
 
 pub live is_free_play = voyage.current is none
 pub live number: PlanetNumber = voyage.current?.planet_number() else @free_number
 pub live level = atlas.level(@number)
+pub live own_size = @level.planet.units
 pub live throw = voyage.shot?.throw else @free_throw
 pub live size = voyage.shot?.size else @planet.units
 
@@ -40,10 +41,10 @@ pub live place = "{@number} {@is_free_play}"
 
 // What the next drop meets.
 pub live planet: Planet = voyage.current.map(it => it.mine.planet(it.dials.size))
-  else Planet { ..@level.planet, units: @free_size else @level.planet.units }
+  else Planet { ..@level.planet, units: @free_size else @own_size }
 
-// The throw that each planet was last left with.
-var left_with = Map<PlanetNumber, Throw>()
+// The throw and the size that each planet was last left with.
+var left_with = Map<PlanetNumber, (Throw, DropSize?)>()
 
 // This is none while the player is aiming.
 pub var playback: Playback? = none
@@ -63,28 +64,33 @@ pub live can_aim = not @is_digging and voyage.current?.can_buy() != false
 
 fn planet_in_address() -> PlanetNumber { link.read_planet(router.query("planet")) else 1 }
 fn throw_in_address() -> Throw { link.read_throw(router.query("throw")) else first_throw }
+fn size_in_address() -> DropSize? { link.read_size(router.query("size")) }
+
+// The link to what's on free play's dials.
+pub fn query() -> Href { link.query(@number, @throw, @size, @own_size) }
 
 // Goes to a planet in free play, as a new step in the browser's history.
 pub fn visit(planet: PlanetNumber) {
   if @is_free_play and planet == @number { return }
   write_address()
-  open(planet, @left_with.get(planet) else first_throw)
-  router.step(link.query(@number, @throw))
+  (new_throw, new_size) = @left_with.get(planet) else (first_throw, none)
+  open(planet, new_throw, new_size)
+  router.step(query())
 }
 
 // The dig goes as the planet changes, so that its haul can't count for another.
-fn open(planet: PlanetNumber, new_throw: Throw) {
+fn open(planet: PlanetNumber, new_throw: Throw, new_size: DropSize?) {
   if planet != @free_number or not @is_free_play { show_dig(none) }
   clear_dig()
   voyage.leave()
   @free_number = planet
   @free_throw = new_throw
-  @free_size = none
+  @free_size = new_size
 }
 
 // Puts away what was showing, for another planet or an expedition's dig.
 pub fn show_dig(take playback: Playback?) {
-  @left_with[@free_number] = @free_throw
+  @left_with[@free_number] = (@free_throw, @free_size)
   @playback = playback
   @ghost = []
   @hints = 0
@@ -98,7 +104,7 @@ pub fn return_to_free_play() {
 
 fn open_address() {
   if voyage.number_in_address() is some(expedition) { return voyage.open(expedition) }
-  open(planet_in_address(), throw_in_address())
+  open(planet_in_address(), throw_in_address(), size_in_address())
 }
 
 task follow_history {
@@ -111,13 +117,14 @@ task follow_history {
 
 // An expedition's address has no throw.
 pub fn write_address() {
-  if @is_free_play { router.replace(link.query(@number, @throw)) }
+  if @is_free_play { router.replace(query()) }
 }
 
 action update_address() {
   skip if running
 
-  while @is_free_play and throw_in_address() != @throw {
+  while @is_free_play
+      and (throw_in_address() != @throw or (size_in_address() else @own_size) != @size) {
     write_address()
     await sleep(address_pause)
   }
@@ -141,6 +148,7 @@ pub fn set_size(units: Int) {
   if not @is_free_play { return voyage.aim(Shot { throw: @throw, size: new_size }) }
   clear_dig()
   @free_size = new_size
+  update_address()
 }
 
 // Tells one more dial, and sets all those that have been told.

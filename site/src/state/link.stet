@@ -1,15 +1,26 @@
-// How a planet, a throw and an expedition are written in the page's address. Anyone can edit an
-// address, so whatever can't be read is ignored.
+// How a planet, a throw, a size and an expedition are written in the page's address. Anyone can
+// edit an address, so whatever can't be read is ignored.
 import ../rules/flight { Angle, Stand, Strength, Throw }
 import ../trade/expedition { ExpeditionNumber }
+import ../trade/mine { DropSize }
 import ../worlds/atlas { PlanetNumber }
 
 pub fn read_planet(text: Str?) -> PlanetNumber? { PlanetNumber.of(try (try text).to_int()) }
 
 pub fn write_throw(throw: Throw) -> Text { "{throw.stand}_{throw.angle}_{throw.strength}" }
 
-pub fn query(planet: PlanetNumber, throw: Throw) -> Href {
-  "?planet={planet}&throw={write_throw(throw)}"
+pub fn read_size(text: Str?) -> DropSize? { DropSize.of(try (try text).to_int()) }
+
+// A link leaves out the planet's own size, as all links did before a size could be chosen.
+pub fn write_size(size: Int, own_size: Int) -> Text? {
+  claim (result is none) == (size == own_size)
+
+  if size == own_size { none } else { "{size}" }
+}
+
+pub fn query(planet: PlanetNumber, throw: Throw, size: Int, own_size: Int) -> Href {
+  written = write_size(size, own_size) else return "?planet={planet}&throw={write_throw(throw)}"
+  "?planet={planet}&throw={write_throw(throw)}&size={written}"
 }
 
 pub fn read_expedition(text: Str?) -> ExpeditionNumber? {
@@ -23,6 +34,11 @@ pub proof fn links_read_back(planet: PlanetNumber, throw: Throw, expedition: Exp
   claim read_planet("{planet}") == planet
   claim read_throw(write_throw(throw)) == throw
   claim read_expedition("{expedition}") == expedition
+}
+
+// So is a size, and one that's left out is read as the planet's own.
+pub proof fn sizes_read_back(size: DropSize, own_size: Int) {
+  claim (read_size(write_size(size, own_size)) else own_size) == size
 }
 
 pub fn read_throw(text: Str?) -> Throw? {

@@ -14,3 +14,8 @@ test "an expedition is read only if all five of its planets are uncharted ones" 
   expect read_expedition("9") == 9 and read_expedition("99995") == 99_995
   expect read_expedition(each("", "8", "99996", "x", "9.5")) is none
 }
+
+test "a size is read only if the dial can show it" {
+  expect read_size("1000") == 1000 and read_size("12000") == 12_000
+  expect read_size(each("", "0", "500", "12500", "3250", "-3000", "3,000", "3e3", "x")) is none
+}

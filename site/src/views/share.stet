@@ -1,4 +1,4 @@
-// A button that copies a link to this planet and this throw, or to this expedition.
+// A button that copies a link to this planet, throw and size, or to this expedition.
 import browser
 import icons { Icon }
 import widgets/toasts
@@ -22,8 +22,7 @@ pub view ShareButton() {
 action copy_link() {
   skip if running
 
-  query = voyage.current.map(it => link.expedition_query(it.number))
-    else link.query(game.number, game.throw)
+  query = voyage.current.map(it => link.expedition_query(it.number)) else game.query()
   address = "{window.location.origin}{window.location.pathname}{query}"
   if await Clipboard.write(address) {
     toasts.show("Copied a link to this {@subject}.", kind: :success)
