@@ -1,7 +1,7 @@
 // Page tests of the Size dial in free play.
 import test_tabs { BrowserTab, css, wait }
 import ./probes {
-  buy_and_skip, color_at, dials, expect_picture_of, ledger, open_game, purse, remarks,
+  buy_and_skip, color_at, dials, expect_picture_of, ledger, open_game, purse, remarks, status,
   throw_and_skip,
 }
 import ./trade/mine { Mine, shot }
@@ -187,4 +187,42 @@ test "at an expedition's own planet, each kind of play keeps its size" {
   expect showing(tab) == "Dizzy Button 10,500"
   tab.forward()
   expect showing(tab) == "Dizzy Button 2,500"
+}
+
+test "hints name the size that they're for, and the third puts it back if the throw wouldn't win" {
+  set_time_limit(120s)
+  tab = open_game(address: "/?planet=1&throw=0_45_50&size=3000")
+  for _ in 0..2 { tab.click("Hint") }
+  expect status(tab) == "The chemist's notes say: position 3°, angle 45°, size 7,500."
+  expect size(tab) == "3,000"
+
+  tab.click("Hint")
+  expect status(tab) == "The chemist's notes say: position 3°, angle 45°, strength 50%."
+  wait(1s)
+  expect size(tab) == "7,500" and tab.address() == "/?planet=1&throw=3_45_50"
+  throw_and_skip(tab)
+  expect remarks(tab) == ["Recovered", "Recovered"]
+
+  tab.type("Size", "12000")
+  expect status(tab).ends_with("strength 50%, size 7,500.")
+  tab.click("Hint")
+  expect size(tab) == "7,500"
+}
+
+test "three hints leave a size at which their throw wins too" {
+  set_time_limit(120s)
+  tab = open_game(address: "/?size=8500")
+  for _ in 0..3 { tab.press("h") }
+  throw_and_skip(tab)
+  expect size(tab) == "8,500" and remarks(tab) == ["Recovered", "Recovered"]
+}
+
+test "on a narrow phone, the longest hint doesn't move the button that throws" {
+  set_time_limit(120s)
+  tab = open_game(address: "/?planet=6&size=12000", has_touch_screen: true)
+  tab.resize(320, 568)
+  before = tab.bounding_box("Throw the drop").y
+  for _ in 0..3 { tab.press("h") }
+  expect status(tab).ends_with("position 255°, angle -60°, strength 62%, size 11,000.")
+  expect tab.bounding_box("Throw the drop").y == before
 }

@@ -41,7 +41,7 @@ pub live place = "{@number} {@is_free_play}"
 
 // What the next drop meets.
 pub live planet: Planet = voyage.current.map(it => it.mine.planet(it.dials.size))
-  else Planet { ..@level.planet, units: @free_size else @own_size }
+  else @level.planet_for(@free_size else @own_size)
 
 // The throw and the size that each planet was last left with.
 var left_with = Map<PlanetNumber, (Throw, DropSize?)>()
@@ -151,11 +151,13 @@ pub fn set_size(units: Int) {
   update_address()
 }
 
-// Tells one more dial, and sets all those that have been told.
+// Tells one more dial, and sets all those that have been told. Three hints have to win, so the last
+// also gives up a size that wouldn't.
 pub fn take_hint() {
   if @is_digging or not @is_free_play { return }
   @hints = min(@hints + 1, Dial.all.size)
   for dial in Dial.all[..@hints] { aim(dial.set(@throw, dial.reading(@level.recipe.solution))) }
+  if @hints == Dial.all.size and @size != @own_size { set_size(@level.winning_size(@size)) }
 }
 
 // Does whatever comes next: throws the drop, skips to the end, or clears the dig away.

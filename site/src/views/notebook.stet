@@ -23,7 +23,7 @@ pub view Notebook() {
       wording.about_dig(playback.dig)
     }
   } else {
-    wording.while_aiming(game.level.recipe.solution, game.hints)
+    wording.while_aiming(game.level.recipe.solution, game.hints, game.size, game.own_size)
   }
 
   <div class="notebook" class.expedition={not game.is_free_play}>

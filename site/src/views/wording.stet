@@ -47,14 +47,16 @@ pub fn about_lot(lot: Lot) -> Remark {
   }
 }
 
-pub fn while_aiming(solution: Throw, hints: Size) -> Text {
+// The hints are for the planet's own size, so they name that while the dial is at another.
+pub fn while_aiming(solution: Throw, hints: Size, size: Int, own_size: Int) -> Text {
   if hints == 0 {
     return "Drag on the planet to aim, or in the sky to walk round it."
   }
 
   told =
     Dial.all[..hints].map(dial => "{dial.label.lower_ascii()} {dial.reading(solution)}{dial.unit}")
-  "The chemist's notes say: {told.join(", ")}."
+  reminder = if size == own_size { "" } else { ", size {own_size.with_commas()}" }
+  "The chemist's notes say: {told.join(", ")}{reminder}."
 }
 
 pub fn about_dig(dig: Dig) -> Text {

@@ -3,6 +3,7 @@ import ../rules/dig { Dig }
 import ../rules/grid { Spot }
 import ../rules/ground { Ground, extent }
 import ../state/link
+import ../trade/mine { DropSize }
 
 test "every planet has treasures in sealed caves, and a throw that recovers them all" (
   number: PlanetNumber,
@@ -13,6 +14,13 @@ test "every planet has treasures in sealed caves, and a throw that recovers them
   expect not found.planet.treasures.any(treasure => treasure.is_cave_open(found.planet.ground))
   expect burial.is_solved_by(found.planet, found.recipe.solution)
 }
+
+test "the dial can show every planet's own size" (number: PlanetNumber) {
+  set_time_limit(120s)
+  expect DropSize.of(level(number).planet.units) is not none
+}
+
+expect charted.recipes.all(recipe => DropSize.of(recipe.units) is not none)
 
 test "a number always gives the same planet, and the next gives another" {
   expect level(9) == level(9)
