@@ -50,6 +50,10 @@ view Rules() {
       "Drag on the planet to aim, and in the sky to walk. The dots show only the start of the drop's path."
     </li>
     <li>
+      <strong>"Choose a size. "</strong>
+      "The Size dial, or Q and E, sets the drop's size, from 1,000 to 12,000 units. In free play any size is free, and each planet starts at its own. The third hint goes back to that if yours wouldn't win."
+    </li>
+    <li>
       <strong>"Mind the cost. "</strong>
       "Each cell that dissolves costs the drop whole units, so it shrinks, and at zero it vanishes. Chalk is cheapest and slows it least, and iron is dearest and slows it most. A drop boils away if it finds no rock for two seconds, even in the open sky."
     </li>
@@ -69,7 +73,7 @@ view Expeditions() {
   <ul>
     <li>
       <strong>"Buy drops. "</strong>
-      "An expedition visits five planets, with no hints and a purse of 200 coins. The Size dial, or Q and E, sets how large a drop is, and each 100 units cost a coin."
+      "An expedition visits five planets, with no hints and a purse of 200 coins. On the Size dial, each 100 units cost a coin."
     </li>
     <li>
       <strong>"Sell treasure. "</strong>

@@ -34,6 +34,13 @@ test "the help says when a drop boils away" {
   expect rules(open_game()).contains("A drop boils away if it finds no rock for two seconds")
 }
 
+// A phone has no sheet of keys, so this is in the rules.
+test "the help's rules for any play give the Size dial and its keys" {
+  tab = open_game()
+  tab.click("How to play")
+  expect tab.has_text(css(".help ol"), "The Size dial, or Q and E, sets the drop's size")
+}
+
 test "the help gives an expedition's prices, and the keys of whichever play it's opened from" {
   (address, escape, has_hints) =
     each(("/", "Stop the dig", true), ("/?expedition=9", "Skip to the end", false))
