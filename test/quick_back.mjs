@@ -5,11 +5,16 @@ import assert from "node:assert/strict";
 import { withTab } from "./lib/chromium.mjs";
 
 async function aimAndLeaveAndGoBack() {
-  const slider = document.getElementById("stand");
+  function set(id, reading) {
+    const slider = document.getElementById(id);
+    slider.value = reading;
+    slider.dispatchEvent(new Event("input", { bubbles: true }));
+  }
+
   for (let position = 1; position <= 120; position++) {
     await new Promise(resolve => setTimeout(resolve, 10));
-    slider.value = position;
-    slider.dispatchEvent(new Event("input", { bubbles: true }));
+    set("stand", position);
+    set("size", 1000 + 500 * (position % 23));
   }
 
   document.querySelector("[aria-label^=Thirst]").click();
@@ -22,6 +27,6 @@ await withTab(async tab => {
   await tab.click("Dumpling");
   await tab.run(aimAndLeaveAndGoBack);
   await tab.waitForFrames();
-  assert.equal(await tab.run(() => location.search), "?planet=2&throw=120_45_50");
+  assert.equal(await tab.run(() => location.search), "?planet=2&throw=120_45_50&size=3500");
   assert.equal(await tab.run(() => document.querySelector("h2").textContent), "Dumpling");
 });

@@ -111,16 +111,18 @@ test "a change just before Back stays with its own planet" {
   expect showing(tab) == "Dumpling 0° 45° 53% 9,000"
 }
 
-test "Back ends a drag, which would otherwise change another planet's throw" {
+test "Back ends a drag, which would otherwise change another planet's dials" {
   set_time_limit(120s)
-  dragged = css(each(".stage", "#strength"))
+  (selector, left) = each((".stage", 100.0), ("#strength", 100.0), ("#size", 40.0))
+  dragged = css(selector)
   tab = open_game(address: "/?throw=10_20_30")
   tab.click("Dumpling, best 0 of 3")
-  tab.point_at(dragged, 100.0, 8.0)
+  tab.point_at(dragged, left, 8.0)
   tab.pointer_down()
   expect showing(tab) != "Dumpling 0° 45° 50% 9,000"
   tab.back()
   tab.point_at(dragged, 120.0, 8.0)
   tab.pointer_up()
   expect showing(tab) == "Pebble 10° 20° 30% 7,500" and tab.value("Strength") == "30"
+  expect tab.value("Size") == "7500"
 }

@@ -1,7 +1,8 @@
 // Plays generated journeys on the page, beside a plain model of what the player should get.
 import random
 import test_tabs { BrowserTab, css, wait }
-import ./probes { color_at, dials, open_game, point_at, remarks, status }
+import ./probes { color_at, dials, ledger, open_game, point_at, remarks, status }
+import ./rules/dig { Dig, Planet }
 import ./rules/flight { Throw, nearest_spot }
 import ./worlds/atlas { PlanetNumber }
 import ./worlds/charted
@@ -10,7 +11,7 @@ with test_tabs
 
 // With only three planets, a journey often comes back to one.
 type Nearby = Int where 1 <= it <= 3
-type Way = key | button | slider | drag | hint
+type Way = key | button | slider | drag | hint | size_key | size_slider
 
 type Move =
   | aim(Way)
@@ -38,28 +39,34 @@ fn journey(seed: Int) -> List<Move> {
 
 const untouched = Throw { stand: 0, angle: 45, strength: 50 }
 
-data Step { planet: PlanetNumber, throw: Throw }
+data Step { planet: PlanetNumber, throw: Throw, size: Int }
+
+fn own_size(planet: PlanetNumber) -> Int { atlas.level(planet).recipe.units }
+
+fn first_step(planet: PlanetNumber) -> Step {
+  Step { planet, throw: untouched, size: own_size(planet) }
+}
 
 type Model {
-  steps: List<Step> = [Step { planet: 1, throw: untouched }],
+  steps: List<Step>,
   at: Size = 0,
-  left_with: Map<Int, Throw> = Map(),
+  left_with: Map<Int, Step> = Map(),
   bests: Map<Int, Int> = Map(),
-  has_hints: Bool = false,
+  hints: Int = 0,
 }
 
 fn Model.now(self) -> Step { @steps[@at] }
 
 fn Model.go_to(edit self, at: Size) {
-  @left_with[@now().planet] = @now().throw
-  @has_hints = false
+  @left_with[@now().planet] = @now()
+  @hints = 0
   @at = at
 }
 
 fn Model.visit(edit self, planet: PlanetNumber) {
   if planet == @now().planet { return }
   @steps.truncate(@at + 1)
-  @steps.push(Step { planet, throw: @left_with.get(planet) else untouched })
+  @steps.push(@left_with.get(planet) else first_step(planet))
   @go_to(@at + 1)
 }
 
@@ -71,7 +78,15 @@ fn Model.aim(edit self, tab: BrowserTab, way: Way) {
       :key => tab.press("w")
       :button => tab.click("Decrease position")
       :slider => tab.type("Strength", "{strength}")
-      :hint => tab.click("Hint")
+      :hint => @take_hint(tab)
+      :size_key => {
+        tab.press("q")
+        @steps[@at].size = max(@now().size - 500, 1000)
+      }
+      :size_slider => {
+        tab.type("Size", "{50 * strength}")
+        @steps[@at].size = 50 * strength
+      }
       :drag => {
         point_at(tab, 10.0, F64(strength - 80))
         tab.pointer_down()
@@ -80,8 +95,18 @@ fn Model.aim(edit self, tab: BrowserTab, way: Way) {
     }
   }
 
-  @has_hints = @has_hints or way == :hint
   @steps[@at].throw = sliders(tab)
+}
+
+// From the third on, a hint gives up a size at which its throw leaves a treasure behind.
+fn Model.take_hint(edit self, tab: BrowserTab) {
+  tab.click("Hint")
+  @hints += 1
+  if @hints < 3 { return }
+  level = atlas.level(@now().planet)
+  var dig = Dig(Planet { ..level.planet, units: @now().size }, level.recipe.solution)
+  dig.finish()
+  if dig.recovered_count() < dig.treasures.size { @steps[@at].size = level.recipe.units }
 }
 
 fn Model.play(edit self, tab: BrowserTab, move: Move) {
@@ -105,7 +130,8 @@ fn Model.play(edit self, tab: BrowserTab, move: Move) {
       tab.click("Throw the drop")
     }
     :win_and_go_on => {
-      for key in ["escape", "h", "h", "h"] { tab.press(key) }
+      tab.press("escape")
+      for _ in 0..3 { @take_hint(tab) }
       @steps[@at].throw = sliders(tab)
       for _ in 0..2 { tab.press_in(css("#go"), "space") }
       @bests[@now().planet] = remarks(tab).size
@@ -125,7 +151,7 @@ fn Model.play(edit self, tab: BrowserTab, move: Move) {
     :reload => {
       tab.reload()
       @left_with = Map()
-      @has_hints = false
+      @hints = 0
     }
   }
 }
@@ -140,29 +166,32 @@ fn sliders(tab: BrowserTab) -> Throw {
 }
 
 fn Model.expect_address(self, tab: BrowserTab) {
-  Step { planet, throw } = @now()
+  Step { planet, throw, size } = @now()
+  ending = if size == own_size(planet) { "" } else { "&size={size}" }
   wait(1s)
-  expect tab.address() == "/?planet={planet}&throw={throw.stand}_{throw.angle}_{throw.strength}"
+  expect tab.address()
+    == "/?planet={planet}&throw={throw.stand}_{throw.angle}_{throw.strength}{ending}"
 }
 
 fn Model.expect_page(self, tab: BrowserTab) {
-  Step { planet, throw } = @now()
+  Step { planet, throw, size } = @now()
   if planet <= 8 {
     expect tab.texts(css("h2")) == [charted.recipes[planet - 1].name]
   } else {
     expect number_in(tab.texts(css("hgroup p"))[0]) == planet
   }
 
-  expect dials(tab)[..3] == ["{throw.stand}°", "{throw.angle}°", "{throw.strength}%"]
-  expect sliders(tab) == throw
-  expect status(tab).starts_with("The chemist's notes") == (@has_hints and tab.is_visible("Hint"))
+  expect dials(tab) == ["{throw.stand}°", "{throw.angle}°", "{throw.strength}%", size.with_commas()]
+  expect sliders(tab) == throw and tab.value("Size") == "{size}"
+  if tab.is_visible("Hint") { expect ledger(tab)[0] == "{size.with_commas()} units" }
+  expect status(tab).starts_with("The chemist's notes") == (@hints > 0 and tab.is_visible("Hint"))
 }
 
-test "on any journey, the page and its address have the planet and the throw that they should" {
-  set_time_limit(5m)
+test "on any journey, the page and its address have the planet, throw and size that they should" {
+  set_time_limit(8m)
   moves = journey(each(1..=4))
   tab = open_game(address: "/?planet=1&throw=0_45_50")
-  var model = Model {}
+  var model = Model { steps: [first_step(1)] }
   for move in moves {
     was_at = model.at
     model.play(tab, move)

@@ -1,4 +1,5 @@
 import ../rules/grid { Spot }
+import ../trade/mine { Steps }
 import ../worlds/charted
 
 type ChartedIndex = Int where 0 <= it < 8
@@ -17,6 +18,12 @@ test "so is that of a throw that nearly wins, on any charted planet" (
   recipe = charted.recipes[index]
   stand = (recipe.solution.stand + miss % 16).floor_mod(360)
   expect_true_forecast(recipe.level().planet, Throw { ..recipe.solution, stand })
+}
+
+test "so is that of a drop of any size" (index: ChartedIndex, steps: Steps) {
+  set_time_limit(120s)
+  recipe = charted.recipes[index]
+  expect_true_forecast(recipe.level().planet_for(500 * steps), recipe.solution)
 }
 
 // This walks out from the cave, where the forecast lets the water in.
