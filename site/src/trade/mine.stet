@@ -103,6 +103,14 @@ pub fn Mine.new(level: Level) -> Mine {
       and lot.home == level.planet.treasures[i].home
   }
 
+  // A throw and a size start the very same dig here as in free play.
+  claim every shot: Shot {
+    identical(
+      Dig(result.planet(shot.size), shot.throw),
+      Dig(level.planet_for(shot.size), shot.throw),
+    )
+  }
+
   lots = level.planet.treasures.map(treasure => {
     ware = Ware.all.first_where(ware => ware.kind == treasure.kind)
       else panic("only charted planets have crowns")

@@ -27,7 +27,12 @@ pub fn Recipe.level(self) -> Level {
 }
 
 // What a drop of this size meets in free play.
-pub fn Level.planet_for(self, size: Units) -> Planet { Planet { ..@planet, units: size } }
+pub fn Level.planet_for(self, size: Units) -> Planet {
+  // With the planet's own size, which a link that has none gives, it's the planet as it was made.
+  claim result.units == size and if size == @planet.units { identical(result, @planet) }
+
+  Planet { ..@planet, units: size }
+}
 
 // The size to go with the hinted throw, which was found for the planet's own.
 pub fn Level.winning_size(self, chosen: Units) -> Units {
