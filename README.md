@@ -59,7 +59,7 @@ These must always hold:
 
 ## The rules, and what's proved
 
-These are proved for every planet and every throw, of `Dig.advance` and `Dig.finish`, which the page calls. A rule about one tick is proved of `advance`, and a skip is proved to end as those ticks would.
+These are proved for every planet, throw and size, of `Dig.advance` and `Dig.finish`, which the page calls. A rule about one tick is proved of `advance`, and a skip is proved to end as those ticks would.
 
 - **Each dissolved cell costs whole units:** 1 for chalk, 2 for clay and 5 for iron. The drop has paid for exactly as many cells of each rock as are missing from the ground, and its starting units equal those left, those paid and those wasted.
 - **The drop vanishes at zero.** It falls for just as long as it has units, never grows, and always vanishes in the end. Until then it dissolves all the rock that it covers, and no other.
@@ -71,10 +71,11 @@ These are proved for every planet and every throw, of `Dig.advance` and `Dig.fin
 - **The reason for a stranding fits the ground.** "Too narrow" means that the treasure lies in water. Otherwise it's "sealed" if its cave's wall is whole, and "no water" if that has a gap.
 - **A skip always comes to an end, and ends as watching does,** at whatever tick you skip: with the same path, ledger, tunnels and water, and the same treasures recovered, lost and stranded.
 
-Three more are proved of the code around the dig.
+Four more are proved of the code around the dig.
 
-- **The hinted throw recovers every treasure that a planet has,** and an invented planet has at least two. This holds because a treasure is buried only after the whole dig has been played with it.
-- **A planet's number, a throw and an expedition's number read back** from the text that's written for them in a link.
+- **The hinted throw recovers every treasure that a planet has,** at the planet's own size, and an invented planet has at least two. This holds because a treasure is buried only after the whole dig has been played with it. The size that's worked out for the third hint wins too, and is the chosen one if that does, since the dig is played to find out. That Hint sets the dials to these is only tested.
+- **A planet's number, a throw, a size and an expedition's number read back** from the text that's written for them in a link. No size is written just when it's the planet's own. Joining those into an address, and setting the dials from one, are only tested.
+- **A throw and a size start the very same dig** in free play as on an expedition's untouched planet. That the page passes on what its dials show is only tested.
 - **Recording a haul never lowers a best,** and changes no other planet's.
 
 These are proved of an expedition, through any moves.
@@ -99,13 +100,13 @@ These are proved of an expedition, through any moves.
 
 - The drop's flight, which uses floats: gravity, the planet's spin, that chalk slows it least and iron most, and that the drop is drawn where it eats.
 - That a link goes on opening the same planet. Checksums pin the ground, the treasures and the hinted throw's tunnels for planets 1 to 110 and 99,999, and two links are replayed in Chromium. The page works out its own sines, so it doesn't depend on how a browser rounds them.
-- That each charted planet has all of its treasures, and that caves start out sealed.
+- That each charted planet has all of its treasures, that caves start out sealed, and that the dial can show a planet's own size.
 - That a watched dig comes to an end, that a passage is a shortest one, and that a skipped treasure takes the route that a watched one does.
 - That the forecast agrees with the dig, and that a green ring never ends dry.
 - Saving and loading the bests, in one tab or several.
 - That each press makes the expedition's move that it should, and that a reload, a visit to free play or a second tab undoes none. Generated expeditions are saved after every move beside a plain model, and two tabs play shuffled journeys. The summary's figures, the questions, and that neither kind of play changes the other's records are tested on the page.
 - The page: its controls, links and figures, and the picture, which tests read back pixel by pixel at sample points.
-- The address, the history and each planet's remembered throw, for which shuffled journeys are played beside a model. They also check that a haul counts only where it was dug.
+- The address, the history and each planet's remembered throw and size, for which shuffled journeys are played beside a model. They also check that a haul counts only where it was dug.
 - That the picture comes back if the browser wipes its canvases, that a link is shown if it can't be copied, that Back from another page drops the dig, or catches up with an expedition, and that a quick Back after busy aiming skips no planet. A page test can't cause those, so the scripts in test/ do.
 
 No test listens to the sound, or looks at the decoration, such as the sparks and trees.
