@@ -59,42 +59,42 @@ These must always hold:
 
 ## The rules, and what's proved
 
-These are proved for every planet, throw and size, of `Dig.advance` and `Dig.finish`, which the page calls. A rule about one tick is proved of `advance`, and a skip is proved to end as those ticks would.
+A dig goes in ticks, 300 to a second. These rules are proved for every planet, throw and size, of `Dig.advance`, which plays one tick, and `Dig.finish`, which skips to the end.
 
-- **Each dissolved cell costs whole units:** 1 for chalk, 2 for clay and 5 for iron. The drop has paid for exactly as many cells of each rock as are missing from the ground, and its starting units equal those left, those paid and those wasted.
+- **Each dissolved cell costs whole units:** 1 for chalk, 2 for clay and 5 for iron. The drop has paid for exactly the cells that are missing from the ground. Its starting units equal those left, plus those paid, plus those wasted.
 - **The drop vanishes at zero.** It falls for just as long as it has units, never grows, and always vanishes in the end. Until then it dissolves all the rock that it covers, and no other.
 - **Units are wasted in only two ways.** The last few go if they're fewer than the cost of a cell that the drop covers, and that cell stays whole. And after 600 ticks in a row with no rock under it, the drop loses 25 units a tick. Any rock starts that count again.
 - **A treasure that the drop touches is lost,** for good, and none is lost in any other way. To touch is to share a cell. The drop moves a cell at a time, so it can't jump over one.
-- **Water spreads only from water,** in each tick into hollows that share an edge with it, and fills all that it can reach before any treasure moves. It never drains, and a dry pocket that's walled off by rock and sky stays dry.
+- **Water spreads only from water,** a cell at a time, into hollows that share an edge with it. It fills all that it can reach before any treasure moves, and never drains. A dry pocket that's walled off by rock and sky stays dry.
 - **Water never affects the drop.** Two digs that differ only in their water fall the same way and pay the same.
 - **A treasure rises only along a connected, flooded passage that's wide enough.** It moves a cell at a time, with all of it in water or sky, along a route that ends in the sky. It's stranded only if there's no such route.
-- **The reason for a stranding fits the ground.** "Too narrow" means that the treasure lies in water. Otherwise it's "sealed" if its cave's wall is whole, and "no water" if that has a gap.
-- **A skip always comes to an end, and ends as watching does,** at whatever tick you skip: with the same path, ledger, tunnels and water, and the same treasures recovered, lost and stranded.
+- **The reason that's given for a stranded treasure is true.** "Too narrow" means that it lies in water. Otherwise it's "sealed" if its cave's wall is whole, and "no water" if that has a gap.
+- **A skip always comes to an end, and ends as watching does,** at whatever tick you skip: with the same path, units spent, tunnels and water, and the same treasures recovered, lost and stranded.
 
-Four more are proved of the code around the dig.
+These are proved of hints, links and bests.
 
-- **The hinted throw recovers every treasure that a planet has,** at the planet's own size, and an invented planet has at least two. This holds because a treasure is buried only after the whole dig has been played with it. The size that's worked out for the third hint wins too, and is the chosen one if that does, since the dig is played to find out. That Hint sets the dials to these is only tested.
-- **A planet's number, a throw, a size and an expedition's number read back** from the text that's written for them in a link. No size is written just when it's the planet's own. Joining those into an address, and setting the dials from one, are only tested.
-- **A throw and a size start the very same dig** in free play as on an expedition's untouched planet. That the page passes on what its dials show is only tested.
+- **The hinted throw recovers every treasure,** at the planet's own size, and an invented planet has at least two. This is checked each time that a planet is made: a treasure is buried only after the whole dig has been played with it.
+- **The third hint's size wins too.** It's your size if that wins, and otherwise the planet's own. The dig is played to find out.
+- **Each number in a link reads back as it was written:** the planet, the throw, the size and the expedition. The size is left out just when it's the planet's own. Joining them into an address is only tested.
+- **A throw and a size start the very same dig** in free play as on an expedition's untouched planet.
 - **Recording a haul never lowers a best,** and changes no other planet's.
 
-These are proved of an expedition, through any moves.
+These are proved of an expedition, whatever is done in it.
 
-- **The purse is 200, less the drops thrown, plus the treasures sold, and is never negative.** A drop costs a coin for each 100 units. A planet's sales are 40, 60 or 100 for each of its treasures that's sold, so none counts twice.
-- **Nothing is undone.** At one planet no rock returns, no water drains, and a lost or sold treasure stays so. Flying on goes to the next planet, untouched, and the last one's figures never change again. Nor does anything once the expedition is over.
-- **A later drop is a dig like any other,** on the ground that the last one left, with just the treasures that remain. So the rules above hold for it. The ground is left as that dig ends, and a treasure is sold or lost just when the dig brings it up or loses it.
-- **A drop is sold just when** the expedition goes on and treasure remains. The expedition ends just when a dig leaves under 10 coins, or on leaving the fifth planet.
-- **A move that's made from an earlier turn changes nothing,** where each throw, flight or new expedition starts a turn. That each tab passes the turn that it's showing is only tested.
+- **The purse is 200, less the drops thrown, plus the treasures sold, and is never negative.** A drop costs a coin for each 100 units, and a sold treasure is worth 40, 60 or 100. Adding up a planet's sales, with each treasure counted once, is only tested.
+- **Nothing is undone.** At one planet no rock returns, no water drains, and a lost or sold treasure stays so. Flying on gives an untouched planet, and the figures of the one that's left never change again. That it's the next planet in order is only tested. Once the expedition is over, nothing in it changes.
+- **A later drop is a dig like any other,** so the rules above hold for it. It meets the ground that the last one left, and just the treasures that remain. A treasure is sold or lost just when the dig brings it up or loses it. The dig is settled as you throw, and what you watch is a replay. That both use the throw and the size that you paid for is only tested.
+- **A drop can be bought just when** the expedition goes on and treasure remains. The expedition ends just when a dig leaves under 10 coins, or on leaving the fifth planet.
+- **A tab that has missed a throw, a flight or a new expedition changes nothing** until it has caught up. The proof relies on each tab to say how far it has got, which is only tested.
 - **The best purse never falls,** and is raised only by a final purse, to that figure.
 
 ### Where the proofs stop
 
-- They're about calls that return. They don't rule out a panic, such as an overflow, which is checked as the page runs. A skipped dig is proved to end, but a watched one and the search for a planet aren't.
-- They take as given how wide the drop is for its units, and how wide each treasure and cave is. Tests check those figures.
-- They count in ticks. That a tick is 1/300 of a second is tested.
-- They hold wherever the flight sends the drop, and say nothing of where that is.
-- None is about the page's own state, or what it draws.
-- They stop at the browser's storage. That an expedition reads back as it was saved is tested. A browser that's killed can lose its last minute of saves, and it has no lock, so of two tabs that save within a few milliseconds one may lose its move.
+- **They don't cover the page.** That the dials, the buttons and Hint pass on the right numbers, and that the picture and the figures show what happened, is only tested.
+- **They don't cover the browser's storage.** That an expedition reads back as it was saved is tested. A throw can still be undone in three ways: a killed browser can lose its last minute of saves, a reload goes back to the last save if storage has filled up, and one of two tabs that save within a few milliseconds can lose its move.
+- **They don't say where the drop goes.** They hold wherever its flight takes it.
+- **They take a few things as given,** which tests check: how wide the drop, each treasure and each cave are, how long a tick lasts, and that the dig which checks a hint is of the hinted throw.
+- **They don't rule out a crash or a hang.** An overflow, for one, is caught only as the page runs. A skipped dig is proved to end, but a watched one and the search for a planet aren't.
 
 ## What's only tested
 
