@@ -1,6 +1,8 @@
 // Page tests of a finger on a slider, which may be there to set it or just to scroll the page.
+import random
 import test_tabs { BrowserTab, css, wait }
 import ./probes { dials, figures, open_game, purse, remarks, set_shot, throw_and_skip }
+import ./rules/flight { bearing }
 import ./trade/mine { shot }
 
 with test_tabs
@@ -70,4 +72,64 @@ test "a swipe leaves a finished dig, while a tap or a drag sets the slider and c
   expect dials(tab)[1] == "-80°"
   tab.finger_up()
   expect dials(tab)[1] == "-80°" and tab.value("Angle") == "-80"
+}
+
+const sliders: List<Text> = ["Position", "Angle", "Strength", "Size"]
+
+// All that's shown of the game, and all that a reload would bring back.
+fn everything(tab: BrowserTab) -> List<Text> {
+  tab.texts(css(".notebook"))
+    + sliders.map(slider => tab.value(slider))
+    + [tab.address(), tab.stored(:local, "expedition") else ""]
+}
+
+test "any swipe that scrolls the page changes nothing, wherever on a dial it starts or goes" {
+  set_time_limit(3m)
+  (address, seed) = each(("/?planet=1&throw=3_45_50", 1), ("/?expedition=9", 2))
+  var rng = random.new(seed)
+  tab = open_phone(address)
+  throw_and_skip(tab)
+  before = everything(tab)
+  for target in sliders + ["Decrease angle", "Increase size"] {
+    // At 45°, the browser both scrolls and slides.
+    for (right, down) in [(0.0, -40.0), (40.0, -40.0), (-40.0, -40.0), (-25.0, -40.0)] {
+      wobble = 8.0 * (rng.float() - 0.5)
+      onward = bearing(180.0 * (rng.float() - 0.5)) * 60.0
+      path = [(wobble, 0.0), (0.0, 0.0), (right, down), (right + onward.x, down + onward.y)]
+      swipe(tab, target, 0.05 + 0.9 * rng.float(), path)
+      expect scrolled(tab) > 0.0 and everything(tab) == before
+      scroll_back(tab)
+    }
+  }
+}
+
+test "a tap or a drag along any slider sets it as a mouse does, even straight after a swipe" {
+  set_time_limit(3m)
+  var rng = random.new(3)
+  tab = open_phone("/")
+  for slider in sliders {
+    box = tab.bounding_box(slider)
+    for length in [0.0, 30.0, -25.0] {
+      swipe(tab, slider, 0.0, [(0.0, -60.0)])
+      scroll_back(tab)
+      share = 0.4 + 0.3 * rng.float()
+      swipe(tab, slider, share, if length == 0.0 { [] } else { [(length, 5.0)] })
+      by_finger = dials(tab)
+
+      // The slider takes keys again too. This also moves its thumb out from under the mouse.
+      tab.press_in(slider, "home")
+      expect dials(tab) != by_finger and scrolled(tab) == 0.0
+      tab.point_at(slider, share * box.width + length, box.height / 2.0)
+      tab.pointer_down()
+      tab.pointer_up()
+      expect dials(tab) == by_finger
+    }
+  }
+}
+
+test "a drag along a slider that the browser interrupts is undone" {
+  tab = open_phone("/")
+  touch(tab, "Angle", 0.5, [(-100.0, 0.0)])
+  tab.cancel_touch()
+  expect dials(tab)[1] == "45°" and tab.value("Angle") == "45"
 }
