@@ -13,6 +13,7 @@ It's a web page written in Stet, and drawn on 2D canvases. Stet's pages are expe
 
 - **Aim** by dragging on the planet, and walk by dragging in the sky. The first three dials do the same, and so do ← →, A and D, and W and S.
 - **Choose the drop's size** with the fourth dial, or Q and E, from 1,000 to 12,000 units by 500s. In free play a drop costs nothing, and each planet starts at a size of its own. Like the other dials, it can't be turned mid-dig, and turning it clears a finished dig away.
+- **A finger sets a slider** by a tap, or by a drag along it. A swipe that scrolls the page leaves the dials, the address, what's saved and a finished dig as they were, and a drag that the browser interrupts is undone.
 - **Read the forecast.** The dots show the start of the drop's path. A green ring is a cave that will open and flood. A dashed violet one will open, but the tunnels so far and the dotted path join it to no water. An amber one is only cracked so far, and a red cross is a treasure that will be hit. The forecast stops before the drop does, which may yet strike water, widen a crack or hit a treasure.
 - **Treasures of one kind are numbered,** in the notebook's order, there and in the picture.
 - **Throw** with the button or Space. In free play each throw starts from an untouched planet, and the last one's path stays as a thin line to aim by.
@@ -28,6 +29,7 @@ These must always hold:
 - A link opens the very drop that was on the dials, and one with no size plays as it did before there was a dial.
 - The same throw and size dig an untouched planet the same way in free play as on an expedition.
 - Free play never changes an expedition or its purse.
+- Scrolling the page never changes a throw.
 
 ## Expeditions
 

@@ -66,7 +66,7 @@ main {
 }
 
 .dial label { font-weight: normal; }
-.dial input { accent-color: var(--solvent); }
+.dial input { accent-color: var(--solvent); touch-action: pan-y pinch-zoom; }
 .reading { font-variant-numeric: tabular-nums; text-align: end; }
 .buttons { display: flex; gap: 0.5rem; margin-top: 0.6rem; }
 .buttons button { min-height: 2.75rem; }

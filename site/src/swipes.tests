@@ -127,6 +127,12 @@ test "a tap or a drag along any slider sets it as a mouse does, even straight af
   }
 }
 
+test "a slanting drag that ends where the thumb was leaves it there" {
+  tab = open_phone("/?throw=0_-80_50")
+  swipe(tab, "Angle", 0.5, [(-100.0, -70.0)])
+  expect scrolled(tab) == 0.0 and dials(tab)[1] == "-80°" and tab.value("Angle") == "-80"
+}
+
 test "a drag along a slider that the browser interrupts is undone" {
   tab = open_phone("/")
   touch(tab, "Angle", 0.5, [(-100.0, 0.0)])

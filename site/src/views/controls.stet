@@ -5,6 +5,7 @@ import ../state/game
 import ../state/voyage
 import ../trade/mine { largest_drop, size_step, smallest_drop }
 import ../worlds/atlas { PlanetNumber }
+import ./slider { Slider }
 
 pub view Controls() {
   <div class="controls">
@@ -99,43 +100,4 @@ view Dials() {
     reading={game.size}
     on.set={game.set_size(value)}
   />
-}
-
-view Slider(
-  id: Literal,
-  label: Str,
-  least: Int,
-  most: Int,
-  step: Int = 1,
-  reading: Int,
-  unit: Str = "",
-  on.set: Int,
-) {
-  <fieldset class="dial" disabled={not game.can_aim}>
-    <label for={id}>{label}</label>
-    <button
-      class="ghost icon small"
-      aria-label="Decrease {label.lower_ascii()}"
-      on.click={on.set(reading - step)}
-    >
-      <Icon name={icons.minus}/>
-    </button>
-    <input
-      id={id}
-      type="range"
-      min={least}
-      max={most}
-      step={step}
-      value={reading}
-      on.input={on.set(value)}
-    />
-    <button
-      class="ghost icon small"
-      aria-label="Increase {label.lower_ascii()}"
-      on.click={on.set(reading + step)}
-    >
-      <Icon name={icons.plus}/>
-    </button>
-    <span class="reading">"{reading.with_commas()}{unit}"</span>
-  </fieldset>
 }
