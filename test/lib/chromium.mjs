@@ -99,6 +99,15 @@ async function openTab(send, origin) {
       }, label);
       await waitForFrames();
     },
+
+    // Clicks with the mouse. `clickCount` is how many clicks in a row the system has counted.
+    async clickAt({ x, y }, clickCount) {
+      for (const type of ["mousePressed", "mouseReleased"]) {
+        await send("Input.dispatchMouseEvent", { type, x, y, button: "left", clickCount }, sessionId);
+      }
+
+      await waitForFrames();
+    },
   };
 }
 
