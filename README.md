@@ -18,7 +18,7 @@ It's a web page written in Stet, and drawn on 2D canvases. Stet's pages are expe
 - **Treasures of one kind are numbered,** in the notebook's order, there and in the picture.
 - **Throw** with the button or Space. In free play each throw starts from an untouched planet, and the last one's path stays as a thin line to aim by.
 - **Hint** tells you one of a winning throw's three numbers at a time. They're for the planet's own size, which it names while the dial is at another. Once all three are told, Hint also puts that size back, unless the throw wins at yours too.
-- **Space** throws, skips or aims again, even after a click or a tap on a button, which passes the focus to the button that throws. A button that's reached by Tab keeps Space, and the keys do nothing behind the help.
+- **Space** throws, skips or aims again, even after a click, a double click or a tap on a button, which passes the focus to the button that throws. A button that's reached by Tab keeps Space, and the keys do nothing behind the help.
 
 There are eight charted planets, whose best hauls, at any size, the browser remembers, and the dice invent more. The link button copies a planet, a throw and a size for a friend.
 

@@ -53,10 +53,10 @@ fn is_for_focused_control(event: KeyEvent) -> Bool {
   (tag == "BUTTON" and event.key == " ") or (tag == "INPUT" and event.key.starts_with("Arrow"))
 }
 
-// This hears a click before its button does, so the help doesn't give the focus back to its own.
-task follow_clicks {
-  // A click that's made by a key has a `detail` of 0.
-  document.on_click(event => if event.detail > 0 { free_space() }, capture: true)
+// Not every press that focuses a button ends in a click, but a mouse's or a finger's has a release.
+// That comes before any click, so the help doesn't give the focus back to its own button.
+task follow_presses {
+  document.on_mouseup(_ => free_space(), capture: true)
 }
 
 // A button that has the focus would keep Space, so this passes it to the one that throws.
