@@ -1,6 +1,6 @@
 // Page tests of double clicks, above all on a button that the first click takes away.
 import test_tabs { BrowserTab, css, wait }
-import ./probes { buy_and_skip, dials, ledger, open_game, purse, status, throw_and_skip }
+import ./probes { buy_and_skip, dials, ledger, open_game, purse, set_shot, status, throw_and_skip }
 import ./trade/mine { shot }
 
 with test_tabs
@@ -85,4 +85,74 @@ test "Space throws after a double click on any button that goes away, wherever o
     tab.press("space")
     expect tab.texts(css("#go")) == ["Skip to the end"] and dials(tab) == before
   }
+}
+
+// A point in the window.
+data Spot { x: F64, y: F64 }
+
+fn spot_on(tab: BrowserTab, target: Str, share_across: F64 = 0.5) -> Spot {
+  box = tab.bounding_box(target)
+  Spot { x: box.x + share_across * box.width, y: box.y + box.height / 2.0 }
+}
+
+// Clicks or taps whatever is there.
+fn press_at(tab: BrowserTab, spot: Spot, is_by_finger: Bool) {
+  page = tab.bounding_box(css("html"))
+  if is_by_finger {
+    tab.finger_down(css("html"), spot.x - page.x, spot.y - page.y)
+    tab.finger_up()
+  } else {
+    tab.point_at(css("html"), spot.x - page.x, spot.y - page.y)
+    tab.pointer_down()
+    tab.pointer_up()
+  }
+}
+
+fn open_screen(address: Str, is_phone: Bool) -> BrowserTab {
+  tab = open_game(address: address, has_touch_screen: is_phone)
+  if is_phone { tab.resize(412, 839) }
+  tab
+}
+
+// Returns where the button was.
+fn press_twice(tab: BrowserTab, button: Str, is_by_finger: Bool) -> Spot {
+  spot = spot_on(tab, button)
+  if is_by_finger {
+    for _ in 0..2 { press_at(tab, spot, is_by_finger) }
+  } else {
+    tab.double_click(button)
+  }
+
+  spot
+}
+
+test "a double click or tap on the answer to a question doesn't aim, but a later press does" {
+  set_time_limit(120s)
+  is_by_finger = each(false, true)
+  tab = open_screen("/?expedition=9", is_by_finger)
+  set_shot(tab, shot(240, -80, 80, 5000))
+  for answer in ["Stay", "Keep it"] {
+    if answer == "Stay" { tab.click("Fly on") } else { tab.visit("/?expedition=10") }
+    _ = press_twice(tab, answer, is_by_finger)
+    expect dials(tab) == ["240°", "-80°", "80%", "5,000"]
+    tab.reload()
+    expect dials(tab) == ["240°", "-80°", "80%", "5,000"]
+  }
+
+  tab.click("Fly on")
+  spot = press_twice(tab, "Leave it", is_by_finger)
+  expect tab.is_visible("Forgotten Thimble") and dials(tab) == ["0°", "45°", "50%", "5,000"]
+  wait(1s)
+  press_at(tab, spot, is_by_finger)
+  expect dials(tab) != ["0°", "45°", "50%", "5,000"]
+}
+
+test "a button that stays counts both clicks, or both taps" {
+  set_time_limit(120s)
+  is_by_finger = each(false, true)
+  tab = open_screen("/?planet=2&throw=10_20_30", is_by_finger)
+  _ = press_twice(tab, "Increase strength", is_by_finger)
+  expect dials(tab) == ["10°", "20°", "32%", "9,000"]
+  _ = press_twice(tab, "Hint", is_by_finger)
+  expect dials(tab) == ["70°", "-55°", "32%", "9,000"]
 }
