@@ -1,6 +1,8 @@
 // Page tests of double clicks, above all on a button that the first click takes away.
 import test_tabs { BrowserTab, css, wait }
-import ./probes { buy_and_skip, dials, ledger, open_game, purse, set_shot, status, throw_and_skip }
+import ./probes {
+  buy_and_skip, dials, everything, ledger, open_game, purse, set_shot, status, throw_and_skip,
+}
 import ./trade/mine { shot }
 
 with test_tabs
@@ -97,12 +99,13 @@ fn spot_on(tab: BrowserTab, target: Str, share_across: F64 = 0.5) -> Spot {
 
 // Clicks or taps whatever is there.
 fn press_at(tab: BrowserTab, spot: Spot, is_by_finger: Bool) {
-  page = tab.bounding_box(css("html"))
+  front = css(if tab.count(css("dialog")) > 0 { "dialog" } else { "html" })
+  corner = tab.bounding_box(front)
   if is_by_finger {
-    tab.finger_down(css("html"), spot.x - page.x, spot.y - page.y)
+    tab.finger_down(front, spot.x - corner.x, spot.y - corner.y)
     tab.finger_up()
   } else {
-    tab.point_at(css("html"), spot.x - page.x, spot.y - page.y)
+    tab.point_at(front, spot.x - corner.x, spot.y - corner.y)
     tab.pointer_down()
     tab.pointer_up()
   }
@@ -155,4 +158,57 @@ test "a button that stays counts both clicks, or both taps" {
   expect dials(tab) == ["10°", "20°", "32%", "9,000"]
   _ = press_twice(tab, "Hint", is_by_finger)
   expect dials(tab) == ["70°", "-55°", "32%", "9,000"]
+}
+
+test "for half a second after any button goes away, a press where it was changes nothing" {
+  set_time_limit(2m)
+  (button, is_by_finger) = (each(Fleeting.all), each(false, true))
+  tab = open_game(has_touch_screen: is_by_finger)
+  bring_up(tab, button)
+  spot = spot_on(tab, button.label)
+  press_at(tab, spot, is_by_finger)
+  expect not tab.is_visible(button.label)
+  after_one = everything(tab)
+
+  // A hand is never quite still.
+  for (pause, right, down) in [(0ms, 0.0, 0.0), (240ms, 9.0, -9.0), (240ms, -9.0, 9.0)] {
+    wait(pause)
+    press_at(tab, Spot { x: spot.x + right, y: spot.y + down }, is_by_finger)
+    expect everything(tab) == after_one
+  }
+
+  tab.press("space")
+  expect tab.texts(css("#go")) == ["Skip to the end"]
+}
+
+test "a press acts as usual once that half second is over, and at once if it's somewhere else" {
+  set_time_limit(120s)
+  is_by_finger = each(false, true)
+  tab = open_game(address: "/?expedition=9", has_touch_screen: is_by_finger)
+  for (pause, right) in [(510ms, 0.0), (0ms, -60.0)] {
+    tab.click("Fly on")
+    spot = spot_on(tab, "Stay")
+    before = dials(tab)
+    press_at(tab, spot, is_by_finger)
+    wait(pause)
+    press_at(tab, Spot { ..spot, x: spot.x + right }, is_by_finger)
+    expect dials(tab) != before
+  }
+}
+
+test "a double click outside the help closes it, and doesn't aim" {
+  tab = open_game()
+  tab.click("How to play")
+  for _ in 0..2 { press_at(tab, Spot { x: 150.0, y: 400.0 }, false) }
+  expect not tab.is_visible("Close") and dials(tab) == ["0°", "45°", "50%", "7,500"]
+}
+
+test "a slow double tap on Aim again doesn't buy a drop" {
+  tab = open_screen("/?expedition=9", true)
+  for _ in 0..2 { tab.press("space") }
+  spot = spot_on(tab, "Aim again")
+  press_at(tab, spot, true)
+  wait(450ms)
+  press_at(tab, spot, true)
+  expect tab.is_visible("Throw the drop")
 }

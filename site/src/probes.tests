@@ -118,3 +118,8 @@ pub fn buy_and_skip(tab: BrowserTab, shot: Shot) {
   set_shot(tab, shot)
   throw_and_skip(tab)
 }
+
+// All that's said of the game, where the sliders are, and all that a reload would bring back.
+pub fn everything(tab: BrowserTab) -> List<Text> {
+  [tab.screen(), tab.stored(:local, "expedition") else ""]
+}

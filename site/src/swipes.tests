@@ -1,7 +1,7 @@
 // Page tests of a finger on a slider, which may be there to set it or just to scroll the page.
 import random
 import test_tabs { BrowserTab, css, wait }
-import ./probes { dials, figures, open_game, purse, remarks, set_shot, throw_and_skip }
+import ./probes { dials, everything, figures, open_game, purse, remarks, set_shot, throw_and_skip }
 import ./rules/flight { bearing }
 import ./trade/mine { shot }
 
@@ -75,13 +75,6 @@ test "a swipe leaves a finished dig, while a tap or a drag sets the slider and c
 }
 
 const sliders: List<Text> = ["Position", "Angle", "Strength", "Size"]
-
-// All that's shown of the game, and all that a reload would bring back.
-fn everything(tab: BrowserTab) -> List<Text> {
-  tab.texts(css(".notebook"))
-    + sliders.map(slider => tab.value(slider))
-    + [tab.address(), tab.stored(:local, "expedition") else ""]
-}
 
 test "any swipe that scrolls the page changes nothing, wherever on a dial it starts or goes" {
   set_time_limit(3m)
