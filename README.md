@@ -19,6 +19,7 @@ It's a web page written in Stet, and drawn on 2D canvases. Stet's pages are expe
 - **Throw** with the button or Space. In free play each throw starts from an untouched planet, and the last one's path stays as a thin line to aim by.
 - **Hint** tells you one of a winning throw's three numbers at a time. They're for the planet's own size, which it names while the dial is at another. Once all three are told, Hint also puts that size back, unless the throw wins at yours too.
 - **Space** throws, skips or aims again, even after a click, a double click or a tap on a button, which passes the focus to the button that throws. A button that's reached by Tab keeps Space, and the keys do nothing behind the help.
+- **When a click makes a button go away,** or covers it with a dialog, a second press within half a second and 30 pixels does nothing, whatever is now there. Nor does one that comes while the page is still frozen by that click. The same goes for a click that closes the help from outside it. Hint, the dials' plus and minus and other buttons that stay count both clicks. The button that throws counts a double click or tap as one, since its label changes.
 
 There are eight charted planets, whose best hauls, at any size, the browser remembers, and the dice invent more. The link button copies a planet, a throw and a size for a friend.
 
@@ -29,7 +30,7 @@ These must always hold:
 - A link opens the very drop that was on the dials, and one with no size plays as it did before there was a dial.
 - The same throw and size dig an untouched planet the same way in free play as on an expedition.
 - Free play never changes an expedition or its purse.
-- Scrolling the page never changes a throw.
+- Scrolling the page never changes a throw, and a double click on a button that goes away does just what one click does.
 
 ## Expeditions
 

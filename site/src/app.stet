@@ -3,6 +3,7 @@ import widgets/dialog
 import widgets/toasts
 import widgets/tooltips
 import ./state/sound
+import ./views/echo
 import ./views/help { HelpButton }
 import ./views/keys
 import ./views/notebook { Notebook }
@@ -11,7 +12,7 @@ import ./views/share { ShareButton }
 import ./views/stage { Stage }
 
 view Page() {
-  <div class="game dark" on.keydown={keys.press(event)}>
+  <div class="game dark" on.mount={echo.silence_echoes()} on.keydown={keys.press(event)}>
     <header class="bar">
       <h1>"The Drop That " <em>"Dissolves Everything"</em></h1>
       <ExpeditionButton/>

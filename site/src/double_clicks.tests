@@ -196,11 +196,16 @@ test "a press acts as usual once that half second is over, and at once if it's s
   }
 }
 
-test "a double click outside the help closes it, and doesn't aim" {
-  tab = open_game()
-  tab.click("How to play")
-  for _ in 0..2 { press_at(tab, Spot { x: 150.0, y: 400.0 }, false) }
-  expect not tab.is_visible("Close") and dials(tab) == ["0°", "45°", "50%", "7,500"]
+test "a double click or tap outside the help closes it, and doesn't aim or move a slider" {
+  set_time_limit(120s)
+  is_by_finger = each(false, true)
+  tab = open_game(has_touch_screen: is_by_finger)
+  for spot in [spot_on(tab, css(".stage"), 0.1), spot_on(tab, "Strength", 0.9)] {
+    tab.click("How to play")
+    for _ in 0..2 { press_at(tab, spot, is_by_finger) }
+    expect not tab.is_visible("Close") and dials(tab) == ["0°", "45°", "50%", "7,500"]
+    expect tab.value("Strength") == "50"
+  }
 }
 
 test "a slow double tap on Aim again doesn't buy a drop" {

@@ -1,5 +1,6 @@
-// One dial. A browser moves a slider as soon as a finger lands on it, though the finger may be there
-// to scroll the page, so this holds the new reading back until it's clear that it was meant.
+// One dial. A browser moves a slider as soon as a finger lands on it, though the finger may be
+// there to scroll the page, so this holds the new reading back until it's clear that it was meant.
+import browser
 import icons { Icon }
 import ../state/game
 
@@ -29,6 +30,12 @@ pub view Slider(
     @finger = if event.touch or event.pen { :undecided(event.x, event.y, none) } else { :away }
   }
 
+  // A touch whose press wasn't heard is an echo, though the browser still slides for it. The
+  // listener is passive, so that a scroll doesn't wait for it.
+  fn ignore_echoes(input: HTMLElement) {
+    input.on_touchstart(_ => if @finger == :away { @finger = :ignored }, passive: true)
+  }
+
   fn slide(new_reading: Int) {
     match @finger {
       :away | :dragging(_) => on.set(new_reading)
@@ -50,7 +57,8 @@ pub view Slider(
     @finger = :away
   }
 
-  // The browser has taken the finger, as it does to scroll, but may go on sliding until it's lifted.
+  // The browser has taken the finger, as it does to scroll, but may go on sliding until it's
+  // lifted.
   fn cancel() {
     if @finger is :dragging(reading_before) { on.set(reading_before) }
     if @finger != :away { @finger = :ignored }
@@ -77,6 +85,7 @@ pub view Slider(
       on.pointermove={move(event)}
       on.pointerup={lift()}
       on.pointercancel={cancel()}
+      on.mount={ignore_echoes(element)}
       on.touchend={@finger = :away}
       on.touchcancel={@finger = :away}
     />
