@@ -1,6 +1,8 @@
 // Page tests of what shows without scrolling when a planet opens.
-import test_tabs { BoundingBox, BrowserTab, css }
-import ./probes { open_game }
+import random
+import test_tabs { BoundingBox, BrowserTab, css, wait }
+import ./probes { buy_and_skip, open_game }
+import ./trade/mine { shot }
 
 with test_tabs
 
@@ -43,4 +45,77 @@ test "the planet, the button that throws, the purse and the price show on phones
       expect tab.texts(css(".purse dd"))[1..] == ["200 coins", "50 coins"]
     }
   }
+}
+
+// A layout is tightest on the smallest screens and just past a size at which it changes. Others are
+// drawn too, in case those move.
+fn screens_to_try() -> List<(Int, Int)> {
+  var rng = random.new(1), screens = List<(Int, Int)>()
+  for width in [320, 553] {
+    for height in [553, 593, 665] { screens.push((width, height)) }
+  }
+
+  for width in [568, 609, 801, 897, 993] {
+    for height in [260, 295, 305, 361, 513, 785] { screens.push((width, height)) }
+  }
+
+  for _ in 0..8 {
+    screens.push((320 + rng.below(233), 553 + rng.below(400)))
+    screens.push((568 + rng.below(1000), 260 + rng.below(640)))
+  }
+
+  screens
+}
+
+test "so they do on any screen that's provided for, with the dials, and the rest can be reached" {
+  set_time_limit(4m)
+
+  // These have the most treasures, the longest name and the longest number.
+  address = each("/?planet=8", "/?planet=136", "/?expedition=136", "/?expedition=99995")
+  has_touch_screen = each(false, true)
+  tab = open_game(address: address, has_touch_screen: has_touch_screen)
+  for (width, height) in screens_to_try() {
+    tab.resize(width, height)
+    expect_first_screen(tab, width, height)
+    expect not tab.overflows_horizontally(css(".notebook, .purse, .dial"))
+    parts = tab.bounding_boxes(css(".notebook > :not(.throwing), .throwing p, .dial, .buttons"))
+    for index, part in parts { expect not parts[..index].any(other => other.overlaps(part)) }
+
+    if has_touch_screen and address.contains("expedition") and height < 295 { continue }
+    for dial in tab.bounding_boxes(css(".dial")) {
+      expect (width, height, is_within(dial, width, height)) == (width, height, true)
+    }
+  }
+}
+
+type Opening = next_planet | fly_on | afresh | back | reload
+
+test "they show however a planet is opened, even if the page had been scrolled" {
+  set_time_limit(120s)
+  opening = each(Opening.all)
+  is_free_play = opening is :next_planet | :back
+  tab = open_game(address: if is_free_play { "/?throw=3_45_50" } else { "/?expedition=9" })
+  tab.resize(375, 553)
+  match opening {
+    :next_planet | :back => for _ in 0..2 { tab.press("space") }
+    :afresh => {
+      buy_and_skip(tab, shot(100, 50, 70, 12_000))
+      buy_and_skip(tab, shot(240, -80, 80, 8000))
+    }
+    :fly_on | :reload => {}
+  }
+
+  tab.scroll_by(css(".buttons"), 0.0, 200.0)
+  wait(1s)
+  expect tab.bounding_box(css(".stage")).y < 0.0
+  match opening {
+    :next_planet | :back => tab.click("Next planet")
+    :fly_on => for label in ["Fly on", "Leave it"] { tab.click(label) }
+    :afresh => tab.click("Play it afresh")
+    :reload => tab.reload()
+  }
+
+  if opening == :back { tab.back() }
+  wait(1s)
+  expect_first_screen(tab, 375, 553)
 }
