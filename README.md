@@ -51,6 +51,15 @@ These must always hold:
 - Within an expedition nothing is undone, whatever is pressed or reloaded: no rock returns, no water drains, and no lost treasure comes back.
 - Every rule of a dig holds for later drops as for the first.
 
+## Screens
+
+The smallest that are provided for are 320×553 upright and 568×260 wide. On those and any larger:
+
+- Whenever a planet opens for aiming, the page goes to its top, where the whole planet and all of Throw the drop show. On an expedition, so do the purse and the drop's price.
+- The picture is at least 200 px wide.
+- All four dials show too, except on an expedition on a touch screen that's under 295 px high.
+- The rest may need scrolling. On a short screen the dials come before the treasures, and on the shortest the status comes after the buttons.
+
 ## The address and the history in free play
 
 - Within a second of a change to a dial, the address names the planet and the throw, as the link button writes them. It ends with `&size=N` just when the size isn't the planet's own. Aiming, sizing, hints and throwing add no steps to the browser's history.

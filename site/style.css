@@ -190,14 +190,29 @@ dialog.confirm { border: 1px solid var(--line); background: #13152e; }
 .help h3 { margin-top: 1rem; }
 .help .shortcuts { display: block; columns: 2; column-gap: 2rem; }
 
-/* On a small screen, the dials come first, so that they're beside the planet. */
-@media (max-width: 56rem) {
-  .bar { gap: 0.25rem 0.5rem; padding: 0.5rem 0.75rem 0; }
+/* Small screens. The planet, the button that throws and any purse all show without scrolling. */
+
+@media (max-width: 62rem) {
+  .bar { gap: 0.25rem 0.5rem; }
   .bar h1 { font-size: min(1.05rem, 4vw); }
+}
+
+@media (max-width: 56rem) {
+  .bar { padding: 0.5rem 0.75rem 0; }
   .set-out { min-height: 2.1rem; padding: 0 0.5rem; font-size: 0.8rem; }
   .set-out svg { display: none; }
   .orb { width: 2.1rem; height: 2.1rem; }
   .ledger dl { font-size: 0.75rem; }
+}
+
+/* If the notebook may not fit, the dials come before the treasures, and the planet stays in view. */
+@media (max-height: 49rem) and (orientation: landscape) {
+  .stage { position: sticky; top: 0; align-self: start; }
+  .notebook > :is(.treasures, .ledger) { order: 1; }
+}
+
+/* On a phone they come first, so that they're beside the planet. */
+@media (max-width: 56rem), (max-height: 32rem) and (orientation: landscape) {
   .purse dd { font-size: 0.9rem; }
   .notebook > .purse { order: -3; padding-block: 0.5rem 0; border-top: 0; }
   .notebook > .throwing { order: -2; padding-top: 0.4rem; border-top: 0; }
@@ -212,22 +227,34 @@ dialog.confirm { border: 1px solid var(--line); background: #13152e; }
 
   /* The planet leaves room for the dials and the buttons, and on an expedition for the purse. */
   .stage { width: min(100%, 62dvh, max(100dvh - 21.75rem, 12.5rem)); }
-  main:has(.expedition) .stage { width: min(100%, 62dvh, max(100dvh - 26rem, 17rem)); }
+  main:has(.expedition) .stage { width: min(100%, 62dvh, max(100dvh - 26rem, clamp(12.5rem, 100dvh - 24.5rem, 17rem))); }
   .notebook { width: min(100% - 1.5rem, 34rem); }
 }
 
-/* On a short one, the planet stays in view while the notebook scrolls. */
 @media (max-height: 32rem) and (orientation: landscape) {
   :root { --bar-height: 3rem; --notebook-width: 20rem; }
-  .stage { position: sticky; top: 0; align-self: start; }
-  .notebook { margin-block: 0.5rem; }
+  .bar { padding-block: 0; }
+  .notebook { margin-bottom: 0.5rem; }
 }
 
-/* The largest phones are too wide on their sides to count as small screens. */
-@media (max-width: 60rem) and (max-height: 32rem) and (orientation: landscape) {
-  .notebook:not(.expedition) > .throwing { order: -2; padding-top: 0.4rem; border-top: 0; }
-  .notebook:not(.expedition) > .treasures { order: -1; }
-  .notebook:not(.expedition) > hgroup { border-top: 1px solid var(--line); }
+@media (max-width: 38rem) and (orientation: landscape) {
+  :root { --notebook-width: 20rem; }
+}
+
+/* On the shortest screens, the status makes way for the buttons. */
+@media (max-height: 37rem) and (orientation: portrait) {
+  .expedition > .throwing:has(.controls) { display: flex; flex-direction: column-reverse; gap: 0.3rem; }
+}
+
+@media (max-height: 22.5rem) and (orientation: landscape) {
+  .throwing:has(.controls) { display: flex; flex-direction: column-reverse; gap: 0.3rem; }
+  .controls .buttons { margin-top: 0.3rem; }
+}
+
+/* Below a purse, so do the dials. */
+@media (max-height: 19rem) and (orientation: landscape) {
+  .expedition .controls { display: flex; flex-direction: column; }
+  .expedition .controls .buttons { order: -1; margin-block: 0 0.3rem; }
 }
 
 /* A phone on its side has no room for the title as well as the buttons. */

@@ -1,8 +1,11 @@
+import browser
 import icons { Icon }
 import widgets/dialog
 import widgets/toasts
 import widgets/tooltips
+import ./state/game
 import ./state/sound
+import ./state/voyage
 import ./views/echo
 import ./views/help { HelpButton }
 import ./views/keys
@@ -27,6 +30,19 @@ view Page() {
     <toasts.ToastList/>
     <tooltips.Tooltips/>
   </div>
+}
+
+// A planet opens at the top of the page, where it and the button that throws both show. An
+// expedition can begin at the very planet where the last one stopped.
+task start_at_top {
+  run while not voyage.is_over
+  restart on game.place, voyage.current?.number
+
+  window.on_pageshow(event => if event.persisted { window.scroll_to(0, 0) })
+
+  // After Back or a reload, the router first scrolls to where the page was left.
+  _ = await Window.next_frame()
+  window.scroll_to(0, 0)
 }
 
 view MuteButton() {

@@ -189,8 +189,8 @@ test "a button that was clicked keeps Space once it's reached by Tab" {
 
 test "a click doesn't scroll to the button that throws" {
   tab = open_game()
-  tab.resize(1000, 300)
-  expect tab.bounding_box("Throw the drop").y > 300.0
+  tab.resize(1000, 150)
+  expect tab.bounding_box("Throw the drop").y > 150.0
   for label in ["Turn the sound off", "How to play", "Close"] { tab.click(label) }
   expect tab.bounding_box(css(".bar")).y == 0.0
 }
