@@ -1,0 +1,48 @@
+// Tests of where recovered treasures come to rest in the sky.
+import vectors { vec2 }
+import ../rules/dig { Dig }
+import ../worlds/atlas { PlanetNumber }
+import ./pen { half_view }
+
+data Circle { center: Vector, radius: F64 }
+
+// What's drawn of a treasure at rest: itself, enlarged and with a crown's points, and its number.
+fn circles_of(treasure: Treasure, center: Vector) -> [Circle; 2] {
+  radius = F64(treasure.kind.reach).sqrt() + 0.4
+  [
+    Circle { center, radius: 1.4 * 1.2 * radius },
+    Circle { center: center + vec2(0.7, -0.7) * (radius + 4.6), radius: 3.7 },
+  ]
+}
+
+fn resting_places(treasures: [Treasure], throw: Throw) -> List<Vector> {
+  List.filled_by(treasures.size, index => perch(treasures[index], index, throw))
+}
+
+// Each is tried at the top and the bottom of its bobbing.
+fn expect_all_in_view(treasures: [Treasure], throw: Throw) {
+  var others = List<Circle>()
+  for index, place in resting_places(treasures, throw) {
+    if treasures[index].fate is not :recovered(_) { continue }
+    circles = [0.992, 1.008].flat_map(bob => circles_of(treasures[index], place * bob))
+    for Circle { center, radius } in circles {
+      expect max(center.x.abs(), center.y.abs()) + radius <= half_view
+      expect center.length() - radius >= planet_radius - 1.0
+      expect others.all(other => (other.center - center).length() >= other.radius + radius)
+    }
+
+    others.extend(circles)
+  }
+}
+
+test "the treasures that these throws recover come to rest apart" {
+  (planet, throw, count) = each(
+    (357, Throw { stand: 145, angle: -58, strength: 67 }, 4),
+    (7, Throw { stand: 120, angle: -72, strength: 75 }, 4),
+    (8, Throw { stand: 205, angle: 58, strength: 68 }, 5),
+  )
+  var dig = Dig(atlas.level(planet).planet, throw)
+  dig.finish()
+  expect dig.recovered_count() == count
+  expect_all_in_view(dig.treasures, throw)
+}
