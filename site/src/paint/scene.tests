@@ -1,7 +1,10 @@
 // Tests of where recovered treasures come to rest in the sky.
 import vectors { vec2 }
 import ../rules/dig { Dig }
-import ../worlds/atlas { PlanetNumber }
+import ../rules/flight { nearest_spot }
+import ../rules/grid { Spot }
+import ../rules/treasure { Kind }
+import ../worlds/atlas
 import ./pen { half_view }
 
 data Circle { center: Vector, radius: F64 }
@@ -45,4 +48,25 @@ test "the treasures that these throws recover come to rest apart" {
   dig.finish()
   expect dig.recovered_count() == count
   expect_all_in_view(dig.treasures, throw)
+}
+
+// A tunnel's mouth is a whole number of degrees round, or near the last one, as most are.
+type Mouth = anywhere(u16) | nearby(i8)
+
+test "so do any five, wherever they come out and the chemist stands" (
+  throw: Throw,
+  haul: [(Kind, Mouth); 5],
+) {
+  var treasures = List<Treasure>(), degrees = F64(throw.stand)
+  for (kind, mouth) in haul {
+    degrees = match mouth {
+      :anywhere(whole) => F64(whole)
+      :nearby(step) => degrees + F64(step) / 8.0
+    }
+
+    exit = nearest_spot(bearing(degrees) * (planet_radius + 1.0))
+    treasures.push(Treasure { kind, home: Spot { x: 0, y: 0 }, fate: :recovered([exit]) })
+  }
+
+  expect_all_in_view(treasures, throw)
 }
