@@ -16,6 +16,7 @@ It's a web page written in Stet, and drawn on 2D canvases. Stet's pages are expe
 - **A finger sets a slider** by a tap, or by a drag along it. A swipe that scrolls the page leaves the dials, the address, what's saved and a finished dig as they were, and a drag that the browser interrupts is undone.
 - **Read the forecast.** The dots show the start of the drop's path. A green ring is a cave that will open and flood. A dashed violet one will open, but the tunnels so far and the dotted path join it to no water. An amber one is only cracked so far, and a red cross is a treasure that will be hit. The forecast stops before the drop does, which may yet strike water, widen a crack or hit a treasure.
 - **Treasures of one kind are numbered,** in the notebook's order, there and in the picture.
+- **A recovered treasure comes to rest in the sky,** with its number, at the free place that's nearest to where it came out. All are inside the picture, and none covers another.
 - **Throw** with the button or Space. In free play each throw starts from an untouched planet, and the last one's path stays as a thin line to aim by.
 - **Hint** tells you one of a winning throw's three numbers at a time. They're for the planet's own size, which it names while the dial is at another. Once all three are told, Hint also puts that size back, unless the throw wins at yours too.
 - **Space** throws, skips or aims again, even after a click, a double click or a tap on a button, which passes the focus to the button that throws. A button that's reached by Tab keeps Space, and the keys do nothing behind the help.
@@ -31,6 +32,7 @@ These must always hold:
 - The same throw and size dig an untouched planet the same way in free play as on an expedition.
 - Free play never changes an expedition or its purse.
 - Scrolling the page never changes a throw, and a double click on a button that goes away does just what one click does.
+- Every treasure that a dig recovers can be seen in the sky.
 
 ## Expeditions
 

@@ -3,9 +3,7 @@
 import browser
 import ../rules/drop { reach_for }
 import ../rules/dig { Mark, Planet }
-import ../rules/flight {
-  Throw, Vector, bearing, center_of, degrees_of, planet_radius, turn_between,
-}
+import ../rules/flight { Throw, Vector, center_of }
 import ../rules/treasure { Treasure }
 import ../state/forecast { Forecast }
 import ../state/playback { Playback }
@@ -13,6 +11,7 @@ import ./art
 import ./effects
 import ./figures
 import ./pen { Pen, trace_cross }
+import ./perches
 import ./plan
 
 const solvent_hue = 88
@@ -64,12 +63,13 @@ pub fn digging(pen: Pen, playback: Playback, all: [Treasure], throw: Throw, seco
     figures.drop(pen, dig.flight.position, dig.drop.disc().reach, seconds)
   }
 
+  places = perches.places(dig.treasures, throw)
   for index, treasure in dig.treasures {
     var position = figures.position_of(treasure)
     if playback.age_of(:lost(index)) is some(age) {
       remains(pen, treasure, age)
     } else if playback.age_of(:recovered(index)) is some(age) {
-      position = trophy(pen, treasure, perch(treasure, index, throw), age, seconds)
+      position = trophy(pen, treasure, places[index], age, seconds)
     } else {
       figures.jewel(pen, treasure.kind, position, seconds)
     }
@@ -102,11 +102,4 @@ fn trophy(pen: Pen, treasure: Treasure, perch: Vector, age: F64, seconds: F64) -
   effects.burst(pen, exit, age, art.glow_hue(treasure.kind))
   figures.jewel(pen, treasure.kind, position, seconds, zoom: 1.0 + 0.4 * leap)
   position
-}
-
-// Treasures often come out of one hole, so they line up from it, going away from the chemist.
-fn perch(treasure: Treasure, index: Int, throw: Throw) -> Vector {
-  exit = degrees_of(center_of(treasure.spot()))
-  away = if turn_between(F64(throw.stand), exit) < 0.0 { -1.0 } else { 1.0 }
-  bearing(exit + away * (5.0 + 7.0 * F64(index))) * (planet_radius + 13.0)
 }

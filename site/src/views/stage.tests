@@ -1,8 +1,14 @@
 import test_tabs { BrowserTab, TestColor, becomes_true, css, wait }
-import ../probes { color_at, is_ruby_red, open_game, pixel_of, remarks, tag_of, throw_and_skip }
+import vectors { vec2 }
+import ../paint/perches
+import ../probes {
+  color_at, is_ruby_red, ledger, open_game, pixel_of, remarks, set_dials, tag_of, throw_and_skip,
+}
 import ../rules/dig { Dig, Mark }
-import ../rules/flight { Throw, bearing, center_of, nearest_spot }
+import ../rules/flight { Throw, Vector, bearing, center_of, nearest_spot }
 import ../rules/grid { Disc }
+import ../rules/treasure { Kind }
+import ../worlds/atlas
 import ../worlds/charted
 
 with test_tabs
@@ -91,4 +97,55 @@ test "treasures of one kind have the notebook's numbers in the picture, and a lo
   throw_and_skip(tab)
   wait(2s)
   expect treasures.map(treasure => tag_of(tab, treasure)) == [some(1), some(2), none]
+}
+
+// The solid colors on a small circle, which stays inside a figure as that bobs.
+fn colors_round(tab: BrowserTab, center: Vector, radius: F64) -> List<TestColor> {
+  List
+    .filled_by(6, step => {
+      point = center + bearing(60.0 * F64(step) + 30.0) * radius
+      (left, top) = pixel_of(tab, point.x, point.y)
+      tab.color_at(css("canvas.figures"), left, top)
+    })
+    .filter(color => color.a == 255)
+}
+
+fn is_color_of(kind: Kind, color: TestColor) -> Bool {
+  match kind {
+    :pearl => color.r > 240 and color.b > 240
+    :ruby => is_ruby_red(color)
+    :ammonite => color.g > color.r + 60
+    :crown => color.r > 240 and color.g > 180 and color.b < 100
+  }
+}
+
+test "every recovered treasure and its number is seen in the sky, whether watched or skipped" {
+  set_time_limit(4m)
+  (address, number, throw) = each(
+    ("/?planet=357", 357, Throw { stand: 145, angle: -58, strength: 67 }),
+    ("/?planet=7", 7, Throw { stand: 120, angle: -72, strength: 75 }),
+    ("/?planet=8", 8, Throw { stand: 205, angle: 58, strength: 68 }),
+    ("/?expedition=357", 357, Throw { stand: 145, angle: -58, strength: 67 }),
+  )
+  planet = atlas.level(number).planet
+  var dig = Dig(planet, throw)
+  dig.finish()
+  tab = open_game(address: address)
+  set_dials(tab, throw)
+  tab.type("Size", "{planet.units}")
+  tab.click("Throw the drop")
+  if each(true, false) { tab.click("Skip to the end") }
+  expect becomes_true(1m, () => not tab.is_visible("Skip to the end"))
+  wait(1500ms)
+  if number == 357 {
+    expect ledger(tab)[1..4] == ["1 wasted", "3,179 cells", "2,410 cells"]
+  }
+
+  for index, place in perches.places(dig.treasures, throw) {
+    treasure = dig.treasures[index]
+    expect colors_round(tab, place, 1.2).count(color => is_color_of(treasure.kind, color)) >= 2
+    tag = place + vec2(0.7, -0.7) * (F64(treasure.kind.reach).sqrt() + 5.0)
+    has_tag = colors_round(tab, tag, 2.3).count(color => color.r == 255 and color.b == 255) >= 2
+    expect has_tag == (treasure.number_among(planet.treasures) is not none)
+  }
 }

@@ -18,14 +18,10 @@ fn circles_of(treasure: Treasure, center: Vector) -> [Circle; 2] {
   ]
 }
 
-fn resting_places(treasures: [Treasure], throw: Throw) -> List<Vector> {
-  List.filled_by(treasures.size, index => perch(treasures[index], index, throw))
-}
-
 // Each is tried at the top and the bottom of its bobbing.
 fn expect_all_in_view(treasures: [Treasure], throw: Throw) {
   var others = List<Circle>()
-  for index, place in resting_places(treasures, throw) {
+  for index, place in places(treasures, throw) {
     if treasures[index].fate is not :recovered(_) { continue }
     circles = [0.992, 1.008].flat_map(bob => circles_of(treasures[index], place * bob))
     for Circle { center, radius } in circles {
@@ -69,4 +65,17 @@ test "so do any five, wherever they come out and the chemist stands" (
   }
 
   expect_all_in_view(treasures, throw)
+}
+
+test "no treasure's place changes while the others are still rising" {
+  level = atlas.level(each(7, 8, 357))
+  throw = level.recipe.solution
+  var dig = Dig(level.planet, throw), skipped = Dig(level.planet, throw)
+  skipped.finish()
+  while dig.phase != :over {
+    dig.advance()
+    if dig.recovered_count() > 0 {
+      expect places(dig.treasures, throw) == places(skipped.treasures, throw)
+    }
+  }
 }
