@@ -20,7 +20,7 @@ It's a web page written in Stet, and drawn on 2D canvases. Stet's pages are expe
 - **Throw** with the button or Space. In free play each throw starts from an untouched planet, and the last one's path stays as a thin line to aim by.
 - **Hint** tells you one of a winning throw's three numbers at a time. They're for the planet's own size, which it names while the dial is at another. Once all three are told, Hint also puts that size back, unless the throw wins at yours too.
 - **Space** throws, skips or aims again, even after a click, a double click or a tap on a button, which passes the focus to the button that throws. A button that's reached by Tab keeps Space, and the keys do nothing behind the help.
-- **When a click makes a button go away,** or covers it with a dialog, a second press within half a second and 30 pixels does nothing, whatever is now there. Nor does one that comes while the page is still frozen by that click. The same goes for a click that closes the help from outside it. Hint, the dials' plus and minus and other buttons that stay count both clicks. The button that throws counts a double click or tap as one, since its label changes.
+- **When a click makes a button go away,** a second press within 30 px and half a second does nothing, whatever is now there. On a page that the click has frozen, that lasts until it wakes. It also goes for a button that's covered by the dialog it opens, and for a click outside the help. Buttons that stay, such as Hint and the dials' plus and minus, count both clicks. The one that throws changes its label, so it counts a double click or tap as one.
 
 There are eight charted planets, whose best hauls, at any size, the browser remembers, and the dice invent more. The link button copies a planet, a throw and a size for a friend.
 
@@ -36,14 +36,14 @@ These must always hold:
 
 ## Expeditions
 
-- **The Expedition button** resumes the unfinished expedition, or begins a random one. Expedition N, from 9 to 99,995, visits planets N to N+4 in order, with no hints. The purse starts at 200 coins.
+- **The Expedition button** resumes the unfinished expedition, or begins a random one. Once an expedition has ended, the button begins a new one, even if its summary was never seen. From free play, only Back or its link shows that summary. Expedition N, from 9 to 99,995, visits planets N to N+4 in order, with no hints. The purse starts at 200 coins.
 - **A drop has to be bought.** Each 100 units on the Size dial cost a coin, paid on throwing. Each planet starts at 0°, 45°, 50% and 5,000 units. The size falls to what the purse can afford once a dig's treasures are sold, and doesn't rise again by itself.
 - **A treasure is sold as it surfaces:** a pearl for 40, a ruby for 60 and an ammonite for 100. These planets have no crowns.
 - **Each drop meets the tunnels and water that earlier ones left,** and so does the forecast. A stranded treasure may yet rise, or be hit. A lost or sold one is gone, though the others keep their numbers. Once none is left, no drop can be bought there.
 - **A throw is final.** There's no Stop, and Escape skips to the end. Reloading or leaving mid-dig counts as skipping. Holding Space or Enter buys only one drop.
 - **Fly on** leaves the planet for good, between digs, and asks first if treasure remains.
 - **The expedition ends** on leaving the fifth planet, or when a dig ends with under 10 coins. The summary gives each visited planet's drops, spending and sales, the final purse and the best so far, and offers the same expedition afresh or a new one. Those two buttons do nothing for half a second after a dig ends, since they appear where Skip to the end was. An abandoned expedition has no final purse.
-- **The browser keeps one expedition and the best purse.** A reload, or a return from free play, shows what was left: the planet with its dials, the end of the last dig, or the summary. Tabs share it. A tab that has missed a throw, a flight or a new expedition catches up, and what was pressed or asked in it comes to nothing. If the browser can't save, the page says so, and the expedition lasts until a reload.
+- **The browser keeps one expedition and the best purse.** A reload, Back or its link shows what was left: the planet with its dials, the end of the last dig, or the summary. Tabs share it. A tab that has missed a throw, a flight or a new expedition catches up, and what was pressed or asked in it comes to nothing. If the browser can't save, the page says so, and the expedition lasts until a reload.
 - **Its address and link are `?expedition=N`.** That opens the kept expedition if it's N, and otherwise begins N, asking before it abandons an unfinished one. Declining opens the kept one, at its own address. An unreadable N gives free play.
 - **Entering from free play adds one step to the history,** and so does leaving. Throwing and flying on add none. An expedition that's begun from the summary takes over the finished one's step.
 
@@ -85,13 +85,14 @@ A dig goes in ticks, 300 to a second. These rules are proved for every planet, t
 - **The reason that's given for a stranded treasure is true.** "Too narrow" means that it lies in water. Otherwise it's "sealed" if its cave's wall is whole, and "no water" if that has a gap.
 - **A skip always comes to an end, and ends as watching does,** at whatever tick you skip: with the same path, units spent, tunnels and water, and the same treasures recovered, lost and stranded.
 
-These are proved of hints, links and bests.
+These are proved of hints, links, bests and the sky.
 
 - **The hinted throw recovers every treasure,** at the planet's own size, and an invented planet has at least two. This is checked each time that a planet is made: a treasure is buried only after the whole dig has been played with it.
 - **The third hint's size wins too.** It's your size if that wins, and otherwise the planet's own. The dig is played to find out.
 - **Each number in a link reads back as it was written:** the planet, the throw, the size and the expedition. The size is left out just when it's the planet's own. Joining them into an address is only tested.
 - **A throw and a size start the very same dig** in free play as on an expedition's untouched planet.
 - **Recording a haul never lowers a best,** and changes no other planet's.
+- **No two of a dig's treasures are given the same perch in the sky.** That the perches are far enough apart and inside the picture, and that each treasure is drawn at its own, is only tested.
 
 These are proved of an expedition, whatever is done in it.
 
@@ -120,8 +121,9 @@ These are proved of an expedition, whatever is done in it.
 - Saving and loading the bests, in one tab or several.
 - That each press makes the expedition's move that it should, and that a reload, a visit to free play or a second tab undoes none. Generated expeditions are saved after every move beside a plain model, and two tabs play shuffled journeys. The summary's figures, the questions, and that neither kind of play changes the other's records are tested on the page.
 - The page: its controls, links and figures, and the picture, which tests read back pixel by pixel at sample points.
+- Swipes, taps and drags on the sliders, double clicks on each button that goes away, and what's on the first screen, at about fifty sizes. Those use Chromium's emulated touch screen, and no real phone.
 - The address, the history and each planet's remembered throw and size, for which shuffled journeys are played beside a model. They also check that a haul counts only where it was dug.
-- That the picture comes back if the browser wipes its canvases, that a link is shown if it can't be copied, that Back from another page drops the dig, or catches up with an expedition, and that a quick Back after busy aiming skips no planet. A page test can't cause those, so the scripts in test/ do.
+- That the picture comes back if the browser wipes its canvases, that a link is shown if it can't be copied, that Back from another page drops the dig, or catches up with an expedition, that a quick Back after busy aiming skips no planet, and that a slow double click leaves Space to throw. A page test can't cause those, so the scripts in test/ do.
 
 No test listens to the sound, or looks at the decoration, such as the sparks and trees.
 

@@ -53,9 +53,9 @@ action remember(click: Click) {
   @echoes_end = Event("now").time_stamp
 }
 
-// A button has gone if it was removed, moved or covered. One that has a new label, as Aim again
-// does, is as good as another. That one knows a mouse's double click, but a slow double tap isn't
-// counted as one.
+// A button has gone if it was removed, moved or covered. The one that throws only changes its
+// label. It drops the second click of a double one itself, but a browser may not count two taps as
+// that, so for a finger a new label is a new button.
 fn Click.has_gone(self, press: browser.PointerEvent) -> Bool {
   if press.pointer_type != "mouse" and @button.text_content != @label { return true }
   not @button.contains(press.target_element)
