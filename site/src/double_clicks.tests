@@ -1,5 +1,5 @@
 // Page tests of double clicks, above all on a button that the first click takes away.
-import test_tabs { BrowserTab, css, wait }
+import test_tabs { BrowserTab, css, role, wait }
 import ./probes {
   buy_and_skip, dials, everything, ledger, open_game, purse, set_shot, status, throw_and_skip,
 }
@@ -216,4 +216,17 @@ test "a slow double tap on Aim again doesn't buy a drop" {
   wait(450ms)
   press_at(tab, spot, true)
   expect tab.is_visible("Throw the drop")
+}
+
+test "a double click or tap on a button that opens a dialog leaves it open" {
+  set_time_limit(120s)
+  is_by_finger = each(false, true)
+  tab = open_game(address: "/?expedition=9", has_touch_screen: is_by_finger)
+  if is_by_finger { tab.resize(390, 664) }
+  _ = press_twice(tab, "Fly on", is_by_finger)
+  expect tab.has_text(role(:dialog), "Leave Dizzy Button for good?")
+
+  tab.visit("/?planet=1")
+  _ = press_twice(tab, "How to play", is_by_finger)
+  expect tab.is_visible(css(".help"))
 }

@@ -166,3 +166,15 @@ test "on a phone, the figures and both buttons are on the first screen, and the 
 
   expect tab.bounding_box(css(".treasures")).y < F64(height) + 20.0
 }
+
+test "Escape clears a finished dig away, and a second one or a reload changes nothing" {
+  set_time_limit(120s)
+  tab = set_out()
+  buy_and_skip(tab, shot(240, -80, 80, 5000))
+  for step in ["escape", "escape", "reload"] {
+    if step == "reload" { tab.reload() } else { tab.press(step) }
+    expect tab.texts(css("#go")) == ["Throw the drop"] and purse(tab) == "230 coins"
+    expect dials(tab) == ["240°", "-80°", "80%", "5,000"]
+    expect remarks(tab) == ["The drop will hit it", "Sold", "Sold"]
+  }
+}

@@ -1,7 +1,7 @@
 // Page tests of the address, the browser's history, and the throw that each planet was left with.
 import test_tabs { BrowserTab, css, wait }
 import ./probes {
-  dials, expect_picture_of, open_game, pixel_of, remarks, set_dials, throw_and_skip,
+  dials, expect_picture_of, open_game, pixel_of, remarks, set_dials, status, throw_and_skip,
 }
 import ./rules/flight { Throw }
 import ./worlds/atlas
@@ -125,4 +125,60 @@ test "Back ends a drag, which would otherwise change another planet's dials" {
   tab.pointer_up()
   expect showing(tab) == "Pebble 10° 20° 30% 7,500" and tab.value("Strength") == "30"
   expect tab.value("Size") == "7500"
+}
+
+test "the button of the planet that's showing leaves its dig and its hints, and adds no step" {
+  set_time_limit(120s)
+  tab = open_game(address: "/?planet=2")
+  for label in ["Pebble, best 0 of 2", "Hint", "Throw the drop", "Pebble, best 0 of 2"] {
+    tab.click(label)
+  }
+
+  tab.click("Skip to the end")
+  tab.click("Pebble, best 2 of 2")
+  expect remarks(tab) == ["Recovered", "Recovered"]
+  tab.click("Aim again")
+  expect status(tab) == "The chemist's notes say: position 3°."
+  tab.back()
+  expect showing(tab) == "Dumpling 0° 45° 50% 9,000"
+}
+
+test "a planet keeps its throw and its size through an expedition, but not its hints" {
+  set_time_limit(120s)
+  tab = open_game(address: "/?planet=1&throw=0_45_50")
+  tab.click("Hint")
+  tab.type("Size", "3000")
+  tab.click("Expedition")
+  expect status(tab).starts_with("Drag on the planet")
+  tab.click("Pebble, best 0 of 2")
+  expect showing(tab) == "Pebble 3° 45° 50% 3,000" and status(tab).starts_with("Drag on the planet")
+  expect tab.address() == "/?planet=1&throw=3_45_50&size=3000"
+}
+
+test "Next planet goes from the last planet to the first, and from the charted to the uncharted" {
+  set_time_limit(120s)
+  (address, left, next) = each(
+    (
+      "/?planet=99999&throw=202_-63_50",
+      "Damp Thimble 202° -63° 50% 7,000",
+      "Pebble 0° 45° 50% 7,500",
+    ),
+    ("/?planet=8&throw=205_58_68", "Onion 205° 58° 68% 12,000", "Dizzy Button 0° 45° 50% 9,500"),
+  )
+  tab = open_game(address: address)
+  throw_and_skip(tab)
+  expect remarks(tab).size >= 4 and remarks(tab).all(remark => remark == "Recovered")
+  wait(1s)
+  tab.click("Next planet")
+  expect showing(tab) == next
+  tab.back()
+  expect showing(tab) == left
+}
+
+test "a throw that's in an expedition's address waits in free play" {
+  set_time_limit(120s)
+  tab = open_game(address: "/?expedition=9&planet=2&throw=10_20_30")
+  expect showing(tab) == "Dizzy Button 0° 45° 50% 5,000"
+  tab.click("Dumpling, best 0 of 3")
+  expect showing(tab) == "Dumpling 10° 20° 30% 9,000"
 }

@@ -119,3 +119,16 @@ test "they show however a planet is opened, even if the page had been scrolled" 
   wait(1s)
   expect_first_screen(tab, 375, 553)
 }
+
+test "on a touch screen, the picture takes the room that the dials and any purse leave" {
+  set_time_limit(120s)
+  (address, widths) = each(
+    ("/?planet=1", [205.0, 316.0, 589.0, 212.0, 382.0]),
+    ("/?expedition=9", [200.0, 272.0, 534.0, 212.0, 382.0]),
+  )
+  tab = open_game(address: address, has_touch_screen: true)
+  for index, (width, height) in [(375, 553), (390, 664), (768, 950), (568, 260), (932, 430)] {
+    tab.resize(width, height)
+    expect tab.bounding_box(css(".stage")).width == widths[index]
+  }
+}

@@ -179,3 +179,17 @@ test "an expedition goes on in a browser that can't save it" {
   buy_and_skip(tab, shot(190, 20, 0, 1000))
   expect purse(tab) == "180 coins"
 }
+
+test "the button begins a new expedition after one that ended unseen" {
+  set_time_limit(120s)
+  tab = open_game(address: "/?expedition=9")
+  buy_and_skip(tab, shot(100, 50, 70, 12_000))
+  set_shot(tab, shot(240, -80, 80, 8000))
+  tab.click("Throw the drop")
+  tab.click("Pebble, best 0 of 2")
+  tab.click("Expedition")
+  expect figures(tab) == ["Planet 1 of 5", "200 coins", "50 coins"]
+  expect not tab.is_visible(role(:dialog)) and not tab.is_visible("Play it afresh")
+  tab.back()
+  expect showing(tab) == "Pebble"
+}

@@ -194,3 +194,24 @@ test "a click doesn't scroll to the button that throws" {
   for label in ["Turn the sound off", "How to play", "Close"] { tab.click(label) }
   expect tab.bounding_box(css(".bar")).y == 0.0
 }
+
+test "by keys alone, Stop and Next planet pass the focus on, and Next planet waits half a second" {
+  set_time_limit(120s)
+  tab = open_game(address: "/?planet=1&throw=3_45_50")
+  tab.click("Throw the drop")
+  tab_to(tab, "Stop")
+  tab.press("enter")
+  expect tab.is_focused("Throw the drop") and remarks(tab)[1] != "Recovered"
+
+  for _ in 0..2 { tab.press("space") }
+  tab_to(tab, "Next planet")
+  wait(400ms)
+  tab.press("enter")
+  expect tab.texts(css("h2")) == ["Pebble"] and remarks(tab) == ["Recovered", "Recovered"]
+
+  wait(1s)
+  tab.press("enter")
+  expect tab.texts(css("h2")) == ["Dumpling"] and dials(tab) == ["0°", "45°", "50%", "9,000"]
+  tab.press("space")
+  expect tab.texts(css("#go")) == ["Skip to the end"]
+}
