@@ -4,8 +4,8 @@ import ./paint/pen { half_view }
 import ./rules/flight { Throw }
 import ./rules/grid { Disc, Spot }
 import ./rules/ground { Ground }
+import ./rules/shots { Shot }
 import ./rules/treasure { Treasure }
-import ./trade/mine { Shot }
 
 // Painting is most of a test's time, so the tab gets few frames.
 pub fn open_game(address: Str = "/", has_touch_screen: Bool = false) -> BrowserTab {

@@ -3,8 +3,9 @@
 import random
 import test_tabs { BrowserTab, css, role, wait }
 import ./probes { dials, expect_picture_of, figures, open_game, remarks, set_shot }
+import ./rules/shots { Shot }
 import ./trade/expedition { Expedition }
-import ./trade/mine { Shot, shot }
+import ./trade/mine { shot }
 
 with test_tabs
 

@@ -7,7 +7,7 @@ import ../rules/dig { Mark, Phase, Planet }
 import ../rules/drop { Tally }
 import ../rules/flight { Throw, first_throw }
 import ../rules/ground { rocks }
-import ../trade/mine { DropSize, Shot, largest_drop, smallest_drop }
+import ../rules/shots { DropSize, Shot, largest_drop, smallest_drop }
 import ../worlds/atlas { PlanetNumber }
 import ./aim { Dial }
 import ./forecast { Forecast }

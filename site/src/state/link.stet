@@ -1,8 +1,8 @@
 // How a planet, a throw, a size and an expedition are written in the page's address. Anyone can
 // edit an address, so whatever can't be read is ignored.
 import ../rules/flight { Angle, Stand, Strength, Throw }
+import ../rules/shots { DropSize }
 import ../trade/expedition { ExpeditionNumber }
-import ../trade/mine { DropSize }
 import ../worlds/atlas { PlanetNumber }
 
 pub fn read_planet(text: Str?) -> PlanetNumber? { PlanetNumber.of(try (try text).to_int()) }

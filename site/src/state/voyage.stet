@@ -2,9 +2,10 @@
 import router
 import storage
 import widgets/dialog
+import ../rules/shots { Shot }
 import ../trade/expedition { Expedition, ExpeditionNumber }
 import ../trade/logbook { Logbook, Move }
-import ../trade/mine { Lot, Shot }
+import ../trade/mine { Lot }
 import ./game
 import ./link
 import ./playback { Playback }

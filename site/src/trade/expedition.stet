@@ -2,11 +2,9 @@
 import fields
 import json { Json }
 import ../rules/flight { first_throw }
+import ../rules/shots { DropSize, Shot, size_step, smallest_drop }
 import ../worlds/atlas { PlanetNumber }
-import ./mine {
-  DropSize, Mine, Shot, keeps_outcome, price_of, size_step, smallest_drop, undoes_nothing,
-  units_per_coin,
-}
+import ./mine { Mine, keeps_outcome, price_of, undoes_nothing, units_per_coin }
 
 pub const planets_visited = 5
 pub const starting_purse = 200

@@ -1,7 +1,7 @@
 // What the browser keeps for all of its tabs: one expedition, and the best final purse.
 import json { Json }
+import ../rules/shots { Shot }
 import ./expedition { Expedition, ExpeditionNumber, goes_on_from }
-import ./mine { Shot }
 
 pub type Move = begin(ExpeditionNumber) | aim(Shot) | throw(Shot) | fly_on
 

@@ -1,16 +1,11 @@
 // A planet that's being mined, one drop after another, and what its drops and treasures are worth.
 import json { Json }
 import ../rules/dig { Dig, Planet }
-import ../rules/flight { Throw }
 import ../rules/grid { Spot }
 import ../rules/ground { Ground, only_opens_and_floods }
+import ../rules/shots { DropSize, Shot }
 import ../rules/treasure { Kind, Treasure }
 import ../worlds/recipe { Level }
-
-pub const smallest_drop = 1000
-pub const largest_drop = 12_000
-pub const size_step = 500
-pub type DropSize = Int where smallest_drop <= it <= largest_drop and it % size_step == 0
 
 pub const units_per_coin = 100
 
@@ -19,9 +14,6 @@ pub fn price_of(size: DropSize) -> Size {
 
   size / units_per_coin
 }
-
-// A throw, and the size of the drop that's bought for it.
-pub data Shot is Json { throw: Throw, size: DropSize }
 
 // The kinds of treasure that uncharted planets have, and the coins that each fetches.
 pub table Ware | kind: Kind | worth: Size {

@@ -1,5 +1,5 @@
 import ../rules/drop { Tally }
-import ../rules/flight
+import ../rules/flight { Throw }
 import ../rules/grid
 import ../rules/ground { rocks }
 import ../worlds/atlas { PlanetNumber }

@@ -1,9 +1,9 @@
 // The dials that set a throw, and the buttons that make it.
 import icons { Icon }
+import ../rules/shots { largest_drop, size_step, smallest_drop }
 import ../state/aim { Dial }
 import ../state/game
 import ../state/voyage
-import ../trade/mine { largest_drop, size_step, smallest_drop }
 import ../worlds/atlas { PlanetNumber }
 import ./slider { Slider }
 

@@ -1,9 +1,9 @@
 // Playing by keyboard.
 import browser
 import widgets/shortcuts { Command, Listener }
+import ../rules/shots { size_step }
 import ../state/aim { Dial }
 import ../state/game
-import ../trade/mine { size_step }
 
 pub type Move = turn(Dial, Int) | resize(units: Int) | go | hint | stop
 

@@ -1,10 +1,11 @@
 // What the notebook says about a dig and its treasures.
 import ../rules/dig { Dig }
 import ../rules/flight { Throw }
+import ../rules/shots { smallest_drop }
 import ../rules/treasure { Fate, Treasure }
 import ../state/aim { Dial }
 import ../state/forecast { Outlook }
-import ../trade/mine { Lot, Mine, price_of, smallest_drop }
+import ../trade/mine { Lot, Mine, price_of }
 
 pub type Tone = plain | good | dry | warning | bad
 pub data Remark { text: Text, tone: Tone }

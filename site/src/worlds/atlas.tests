@@ -2,8 +2,8 @@ import crc
 import ../rules/dig { Dig }
 import ../rules/grid { Spot }
 import ../rules/ground { Ground, extent }
+import ../rules/shots { DropSize }
 import ../state/link
-import ../trade/mine { DropSize }
 
 test "every planet has treasures in sealed caves, and a throw that recovers them all" (
   number: PlanetNumber,
