@@ -2,26 +2,21 @@
 // first two come from voyage.stet.
 import browser
 import router
-import storage
-import ../rules/dig { Mark, Phase, Planet }
-import ../rules/drop { Tally }
+import ../rules/dig { Planet }
 import ../rules/flight { Throw, first_throw }
-import ../rules/ground { rocks }
 import ../rules/shots { DropSize, Shot, largest_drop, smallest_drop }
 import ../worlds/atlas { PlanetNumber }
 import ./aim { Dial }
 import ./forecast { Forecast }
 import ./link
-import ./playback { Cue, Playback }
-import ./progress { Progress }
+import ./playback { Playback }
 import ./sound
 import ./voyage
+import ./watch
 
 // If the address changes much more often than this, the router holds changes back, even a new step.
 // A quick Back would then skip a planet.
 const address_pause = 400ms
-
-pub live progress = storage.slot("progress", Progress {})
 
 var free_number: PlanetNumber = planet_in_address()
 var free_throw = throw_in_address()
@@ -46,21 +41,12 @@ pub live planet: Planet = voyage.current.map(it => it.mine.planet(it.dials.size)
 // The throw and the size that each planet was last left with.
 var left_with = Map<PlanetNumber, (Throw, DropSize?)>()
 
-// This is none while the player is aiming.
-pub var playback: Playback? = none
-
-// The trail of the last drop that was thrown at this planet.
-pub var ghost: List<Mark> = []
-
 // How many of the winning throw's dials the player has asked to be told.
 pub var hints: Size = 0
 
 pub live forecast = Forecast(@planet, @throw)
-pub live ground = @playback?.dig.ground else @planet.ground
-pub live phase: Phase? = @playback?.dig.phase
-pub live recovered = @playback?.dig.recovered_count() else 0
-pub live is_digging = @phase is some(phase) and phase != :over
-pub live can_aim = not @is_digging and voyage.current?.can_buy() != false
+pub live ground = watch.playback?.dig.ground else @planet.ground
+pub live can_aim = not watch.is_digging and voyage.current?.can_buy() != false
 
 fn planet_in_address() -> PlanetNumber { link.read_planet(router.query("planet")) else 1 }
 fn throw_in_address() -> Throw { link.read_throw(router.query("throw")) else first_throw }
@@ -81,7 +67,7 @@ pub fn visit(planet: PlanetNumber) {
 // The dig goes as the planet changes, so that its haul can't count for another.
 fn open(planet: PlanetNumber, new_throw: Throw, new_size: DropSize?) {
   if planet != @free_number or not @is_free_play { show_dig(none) }
-  clear_dig()
+  watch.clear()
   voyage.leave()
   @free_number = planet
   @free_throw = new_throw
@@ -91,8 +77,7 @@ fn open(planet: PlanetNumber, new_throw: Throw, new_size: DropSize?) {
 // Puts away what was showing, for another planet or an expedition's dig.
 pub fn show_dig(take playback: Playback?) {
   @left_with[@free_number] = (@free_throw, @free_size)
-  @playback = playback
-  @ghost = []
+  watch.show(playback)
   @hints = 0
 }
 
@@ -134,7 +119,7 @@ action update_address() {
 pub fn aim(new_throw: Throw) {
   if not @can_aim { return }
   if voyage.shot is some(shot) { return voyage.aim(Shot { ..shot, throw: new_throw }) }
-  clear_dig()
+  watch.clear()
   @free_throw = new_throw
   update_address()
 }
@@ -146,7 +131,7 @@ pub fn set_size(units: Int) {
   if not @can_aim { return }
   new_size: DropSize = units.clamp(smallest_drop, largest_drop)
   if not @is_free_play { return voyage.aim(Shot { throw: @throw, size: new_size }) }
-  clear_dig()
+  watch.clear()
   @free_size = new_size
   update_address()
 }
@@ -154,7 +139,7 @@ pub fn set_size(units: Int) {
 // Tells one more dial, and sets all those that have been told. Three hints have to win, so the last
 // also gives up a size that wouldn't.
 pub fn take_hint() {
-  if @is_digging or not @is_free_play { return }
+  if watch.is_digging or not @is_free_play { return }
   @hints = min(@hints + 1, Dial.all.size)
   for dial in Dial.all[..@hints] { aim(dial.set(@throw, dial.reading(@level.recipe.solution))) }
   if @hints == Dial.all.size and @size != @own_size { set_size(@level.winning_size(@size)) }
@@ -162,12 +147,12 @@ pub fn take_hint() {
 
 // Does whatever comes next: throws the drop, skips to the end, or clears the dig away.
 pub fn go() {
-  if @phase == :over {
+  if watch.phase == :over {
     stop()
-  } else if edit @playback is some(playback) {
-    react_to(playback.skip())
+  } else if watch.is_digging {
+    watch.skip()
   } else if @is_free_play {
-    @playback = Playback(@planet, @throw)
+    watch.start(@number, @planet, @throw)
     sound.whoosh()
   } else {
     voyage.throw()
@@ -176,52 +161,5 @@ pub fn go() {
 
 // Goes back to aiming. An expedition's throw is final, so a dig that's under way there is skipped.
 pub fn stop() {
-  if @is_free_play { clear_dig() } else if @is_digging { go() } else { aim(@throw) }
-}
-
-pub fn clear_dig() {
-  if @playback is some(playback) { @ghost = playback.dig.trail }
-  @playback = none
-}
-
-fn react_to(cues: [Cue]) {
-  for cue in cues { sound.play(cue) }
-  if cues.any(cue => cue is :recovered(_)) { keep_score() }
-}
-
-// An uncharted planet is seldom met twice, so it has no record.
-fn keep_score() {
-  if not atlas.is_charted(@number) { return }
-  (charted, count) = (@number, @recovered)
-  @progress.change(it => it.record(charted, count))
-}
-
-task play {
-  run while @playback?.is_still() == false
-
-  var last_frame = await Window.next_frame()
-  loop {
-    now = await Window.next_frame()
-
-    // A hidden tab gets no frames, so a long gap counts as a short one.
-    seconds = min(now - last_frame, 250.0) / 1000.0
-    last_frame = now
-    if edit @playback is some(playback) { react_to(playback.advance(seconds)) }
-  }
-}
-
-// The drop bubbles with the sound of whichever rock it has lately eaten most of.
-task bubble {
-  run while @phase == :falling
-
-  var before = Tally {}
-  loop {
-    await sleep(70ms)
-    now = @playback?.dig.drop.dissolved else return
-    if now != before and rocks.max_by(rock => now.of(rock) - before.of(rock)) is some(rock) {
-      sound.bubble(rock)
-    }
-
-    before = now
-  }
+  if @is_free_play { watch.clear() } else if watch.is_digging { go() } else { aim(@throw) }
 }

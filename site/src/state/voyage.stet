@@ -10,6 +10,7 @@ import ./game
 import ./link
 import ./playback { Playback }
 import ./sound
+import ./watch
 
 live logbook = storage.slot("expedition", Logbook(), on.outside_change: catch_up())
 
@@ -23,7 +24,7 @@ pub live current: Expedition? = if @is_showing { @logbook.value.expedition } els
 pub live best = @logbook.value.best
 
 // The logbook knows that an expedition is over before its last dig has been watched.
-pub live is_over = @current?.stage == :over and not game.is_digging
+pub live is_over = @current?.stage == :over and not watch.is_digging
 
 pub fn number_in_address() -> ExpeditionNumber? { link.read_expedition(router.query("expedition")) }
 
@@ -92,7 +93,7 @@ fn catch_up() {
     if number_in_address() != kept.number { router.replace(link.expedition_query(kept.number)) }
   }
 
-  if kept.stage == :aiming and not game.is_digging { game.clear_dig() }
+  if kept.stage == :aiming and not watch.is_digging { watch.clear() }
 }
 
 fn last_dig() -> Playback? {
@@ -147,11 +148,11 @@ pub fn throw() {
 }
 
 // While a dig is watched, these two keep back how it will end.
-pub live shot: Shot? = if game.is_digging { @current?.last_dig?.shot } else { @current?.dials }
+pub live shot: Shot? = if watch.is_digging { @current?.last_dig?.shot } else { @current?.dials }
 pub live purse: Int? = @current.map(it => it.purse - it.mine.lots.sum(lot => still_to_come(lot)))
 
 fn still_to_come(lot: Lot) -> Int {
-  playback = game.playback else return 0
+  playback = watch.playback else return 0
   treasure = lot.in_dig(playback.dig) else return 0
   if lot.standing == :sold and treasure.fate is not :recovered(_) { lot.ware.worth } else { 0 }
 }

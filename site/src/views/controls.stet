@@ -4,6 +4,7 @@ import ../rules/shots { largest_drop, size_step, smallest_drop }
 import ../state/aim { Dial }
 import ../state/game
 import ../state/voyage
+import ../state/watch
 import ../worlds/atlas { PlanetNumber }
 import ./slider { Slider }
 
@@ -23,28 +24,28 @@ pub view Controls() {
 
 // The second half of a double click would be about the next planet.
 view FlyOnButton() {
-  <button disabled={game.is_digging} on.click={if event.click_count <= 1 { voyage.fly_on() }}>
+  <button disabled={watch.is_digging} on.click={if event.click_count <= 1 { voyage.fly_on() }}>
     <Icon name={icons.rocket}/>"Fly on"
   </button>
 }
 
 view FreePlayButton() {
-  if game.phase is none {
+  if watch.phase is none {
     <button on.click={game.take_hint()}><Icon name={icons.lightbulb}/>"Hint"</button>
-  } else if game.is_digging {
+  } else if watch.is_digging {
     <button on.click={stop()}>"Stop"</button>
-  } else if game.recovered > 0 {
+  } else if watch.recovered > 0 {
     <NextPlanetButton/>
   }
 }
 
-live is_mined_out = not game.is_digging and not game.can_aim
+live is_mined_out = not watch.is_digging and not game.can_aim
 
 live go_label = if @is_mined_out {
   "No treasure left"
-} else if game.phase is none {
+} else if watch.phase is none {
   "Throw the drop"
-} else if game.is_digging {
+} else if watch.is_digging {
   "Skip to the end"
 } else {
   "Aim again"

@@ -7,6 +7,7 @@ import ../rules/ground { rocks }
 import ../rules/treasure { Kind, Treasure }
 import ../state/game
 import ../state/voyage
+import ../state/watch
 import ../trade/mine { Lot }
 import ./controls { Controls }
 import ./purse { Purse }
@@ -16,8 +17,8 @@ import ./wording { Remark }
 pub view Notebook() {
   live status = if voyage.is_over and voyage.purse is some(purse) {
     wording.about_ending(purse)
-  } else if game.playback is some(playback) {
-    if game.phase == :over and voyage.current is some(expedition) {
+  } else if watch.playback is some(playback) {
+    if watch.phase == :over and voyage.current is some(expedition) {
       wording.about_sale(playback.dig, expedition.mine)
     } else {
       wording.about_dig(playback.dig)
@@ -35,7 +36,7 @@ pub view Notebook() {
     <Treasures/>
     if not voyage.is_over { <Ledger/> }
     <section class="throwing" aria-label="The throw">
-      <p role="status" class.verdict={game.phase == :over or voyage.is_over}>{@status}</p>
+      <p role="status" class.verdict={watch.phase == :over or voyage.is_over}>{@status}</p>
       if voyage.is_over and voyage.current is some(expedition) {
         <Summary
           number={expedition.number}
@@ -49,7 +50,7 @@ pub view Notebook() {
   </div>
 }
 
-live remarks: List<(Treasure, Remark)> = if game.playback is some(playback) {
+live remarks: List<(Treasure, Remark)> = if watch.playback is some(playback) {
   playback.dig.treasures.map(treasure => (treasure, wording.about_fate(treasure.fate)))
 } else if voyage.is_over {
   []
@@ -99,7 +100,7 @@ view Jewel(kind: Kind) {
 
 // Where the drop's units have gone, as a bar and in figures.
 view Ledger() {
-  live drop = game.playback?.dig.drop else Drop(nearest_spot(game.throw.hand()), game.planet.units)
+  live drop = watch.playback?.dig.drop else Drop(nearest_spot(game.throw.hand()), game.planet.units)
 
   fn percent(units: Int) -> F64 { 100.0 * F64(units) / F64(max(@drop.starting_units, 1)) }
 

@@ -1,6 +1,7 @@
 // The row of planets to choose from, each with the player's best haul, and the way to an
 // expedition.
 import icons { Icon }
+import ../state/bests
 import ../state/game
 import ../state/voyage
 import ../worlds/atlas { PlanetNumber }
@@ -38,7 +39,7 @@ pub view Planets() {
 // A ring round the planet fills up with the share of its treasures that have been recovered.
 view Orb(number: PlanetNumber, recipe: Recipe) {
   live total = recipe.treasures.size
-  live best = min(game.progress.value.best_on(number), @total)
+  live best = min(bests.on_planet(number), @total)
   live label = "{recipe.name}, best {@best} of {@total}"
 
   <button

@@ -4,6 +4,7 @@ import ../paint/pen { half_view }
 import ../rules/flight { Throw, Vector }
 import ../state/aim { Grip }
 import ../state/game
+import ../state/watch
 
 data Drag { pointer: Int, grip: Grip, throw_before: Throw }
 
@@ -39,7 +40,7 @@ pub fn cancel(event: PointerEvent) {
 
 // A key can throw the drop in the middle of a drag, which ends it.
 task let_go_when_thrown {
-  run while game.playback is not none
+  run while watch.playback is not none
 
   @drag = none
 }

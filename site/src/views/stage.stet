@@ -7,6 +7,7 @@ import ../paint/scene
 import ../paint/scenery
 import ../state/game
 import ../state/voyage
+import ../state/watch
 import ./pointer
 
 pub view Stage() {
@@ -77,12 +78,12 @@ fn animate(pen: Pen) {
     scenery.clouds(pen, game.level.planet.spin, seconds)
     scenery.trees(pen, game.ground, game.level.recipe.hue)
     all = game.level.planet.treasures
-    if game.playback is some(playback) {
+    if watch.playback is some(playback) {
       scene.digging(pen, playback, all, game.throw, seconds)
     } else if voyage.is_over {
       scene.deserted(pen, game.planet, all, seconds)
     } else {
-      scene.aiming(pen, game.planet, all, game.throw, game.forecast, game.ghost, seconds)
+      scene.aiming(pen, game.planet, all, game.throw, game.forecast, watch.ghost, seconds)
     }
   }
 }

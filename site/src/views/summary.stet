@@ -3,6 +3,7 @@ import fields
 import extra/data_table
 import ../state/game
 import ../state/voyage
+import ../state/watch
 import ../trade/expedition { Account, ExpeditionNumber }
 import ./wording { coins }
 
@@ -39,6 +40,6 @@ pub view Summary(number: ExpeditionNumber, accounts: List<Account>, purse: Int) 
 // The summary appears where Skip to the end and Fly on were, so a late click or the second half of
 // a double one was meant for those.
 fn begin(number: ExpeditionNumber, event: PointerEvent) {
-  has_just_ended = game.playback?.age_of(:over) is some(seconds) and seconds < 0.5
+  has_just_ended = watch.playback?.age_of(:over) is some(seconds) and seconds < 0.5
   if event.click_count <= 1 and not has_just_ended { voyage.begin(number) }
 }
