@@ -1,7 +1,7 @@
 // How a planet, a throw, a size and an expedition are written in the page's address. Anyone can
 // edit an address, so whatever can't be read is ignored.
 import ../rules/flight { Angle, Stand, Strength, Throw }
-import ../rules/shots { DropSize }
+import ../rules/shots { DropSize, Shot }
 import ../trade/expedition { ExpeditionNumber }
 import ../worlds/atlas { PlanetNumber }
 
@@ -18,7 +18,8 @@ pub fn write_size(size: Int, own_size: Int) -> Text? {
   if size == own_size { none } else { "{size}" }
 }
 
-pub fn query(planet: PlanetNumber, throw: Throw, size: Int, own_size: Int) -> Href {
+pub fn query(planet: PlanetNumber, shot: Shot, own_size: Int) -> Href {
+  Shot { throw, size } = shot
   written = write_size(size, own_size) else return "?planet={planet}&throw={write_throw(throw)}"
   "?planet={planet}&throw={write_throw(throw)}&size={written}"
 }

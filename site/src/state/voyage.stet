@@ -2,11 +2,12 @@
 import router
 import storage
 import widgets/dialog
+import ../rules/dig { Planet }
 import ../rules/shots { Shot }
 import ../trade/expedition { Expedition, ExpeditionNumber }
 import ../trade/logbook { Logbook, Move }
 import ../trade/mine { Lot }
-import ./game
+import ./free_play
 import ./link
 import ./playback { Playback }
 import ./sound
@@ -19,8 +20,9 @@ var is_showing = number_in_address() is not none
 // The logbook's turn when the picture was last set from it.
 var seen_turn: Int? = none
 
-// This is none in free play.
+// These two are none in free play.
 pub live current: Expedition? = if @is_showing { @logbook.value.expedition } else { none }
+pub live planet: Planet? = @current.map(it => it.mine.planet(it.dials.size))
 pub live best = @logbook.value.best
 
 // The logbook knows that an expedition is over before its last dig has been watched.
@@ -30,18 +32,13 @@ pub fn number_in_address() -> ExpeditionNumber? { link.read_expedition(router.qu
 
 live has_unfinished = @logbook.value.expedition is some(kept) and kept.stage != :over
 
-// Resumes the unfinished expedition or begins a random one, in a new step if it's from free play.
-pub fn set_out() {
-  if @is_over { return begin(expedition.random_number()) }
-  if @current is not none { return }
+// Begins a random expedition unless one is unfinished, and gives the number of the one that's kept.
+pub fn resume_or_begin() -> ExpeditionNumber? {
   if not @has_unfinished {
     _ = play(:begin(expedition.random_number()), @logbook.value.turn)
   }
 
-  kept = @logbook.value.expedition else return
-  game.write_address()
-  router.step(link.expedition_query(kept.number))
-  show()
+  @logbook.value.expedition?.number
 }
 
 // Opens the expedition in the address. An unfinished one is shown until it's given up for that.
@@ -62,13 +59,16 @@ pub fn open(number: ExpeditionNumber) {
   }
 }
 
-fn show() {
+pub fn show() {
   @is_showing = true
   @seen_turn = none
   catch_up()
 }
 
-pub fn leave() { @is_showing = false }
+pub fn leave() {
+  if @is_showing { watch.show(none) }
+  @is_showing = false
+}
 
 // Returns false if another tab has played since that turn.
 fn play(move: Move, turn: Int?) -> Bool {
@@ -84,12 +84,16 @@ fn play(move: Move, turn: Int?) -> Bool {
 fn catch_up() {
   if not @is_showing { return }
 
-  // The logbook may have been erased from another tab.
-  kept = @current else return game.return_to_free_play()
+  // The logbook may have been erased from another tab, which leaves only free play.
+  kept = @current else {
+    leave()
+    return free_play.write_address()
+  }
+
   if @seen_turn != @logbook.value.turn {
     @seen_turn = @logbook.value.turn
     ask_and_make.stop()
-    game.show_dig(last_dig().map(playback => playback.long_after()))
+    watch.show(last_dig().map(playback => playback.long_after()))
     if number_in_address() != kept.number { router.replace(link.expedition_query(kept.number)) }
   }
 
@@ -143,8 +147,16 @@ pub fn throw() {
   if not kept.can_buy() { return }
   if not play(:throw(kept.dials), @seen_turn) { return catch_up() }
   @seen_turn = @logbook.value.turn
-  game.show_dig(last_dig())
+  watch.show(last_dig())
   sound.whoosh()
+}
+
+// A throw is final, so a dig that's under way is skipped. One that has ended stays on show, here,
+// in other tabs and after a reload, until the logbook hears an aim. So this aims at what's already
+// on the dials.
+pub fn stop() {
+  if watch.is_digging { return watch.skip() }
+  if @current is some(kept) and kept.can_buy() { aim(kept.dials) }
 }
 
 // While a dig is watched, these two keep back how it will end.

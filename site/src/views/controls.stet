@@ -3,6 +3,7 @@ import icons { Icon }
 import ../rules/shots { largest_drop, size_step, smallest_drop }
 import ../state/aim { Dial }
 import ../state/game
+import ../state/navigation
 import ../state/voyage
 import ../state/watch
 import ../worlds/atlas { PlanetNumber }
@@ -62,7 +63,7 @@ fn stop() {
 }
 
 pub fn visit(planet: PlanetNumber) {
-  game.visit(planet)
+  navigation.visit(planet)
   Window.focus("go")
 }
 
@@ -98,7 +99,7 @@ view Dials() {
     least={smallest_drop}
     most={largest_drop}
     step={size_step}
-    reading={game.size}
+    reading={game.shot.size}
     on.set={game.set_size(value)}
   />
 }

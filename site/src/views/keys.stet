@@ -39,7 +39,7 @@ pub fn press(event: KeyEvent) {
   move = @listener.press(event, @commands) else return
   match move {
     :turn(dial, steps) => game.turn(dial, steps)
-    :resize(units) => game.set_size(game.size + units)
+    :resize(units) => game.set_size(game.shot.size + units)
     _ if event.repeat => {}
     :go => game.go()
     :hint => game.take_hint()

@@ -5,6 +5,7 @@ import ../rules/flight { nearest_spot }
 import ../rules/grid
 import ../rules/ground { rocks }
 import ../rules/treasure { Kind, Treasure }
+import ../state/free_play
 import ../state/game
 import ../state/voyage
 import ../state/watch
@@ -24,7 +25,9 @@ pub view Notebook() {
       wording.about_dig(playback.dig)
     }
   } else {
-    wording.while_aiming(game.level.recipe.solution, game.hints, game.size, game.own_size)
+    wording.while_aiming(
+      game.level.recipe.solution, free_play.hints, game.shot.size, game.level.planet.units,
+    )
   }
 
   <div class="notebook" class.expedition={not game.is_free_play}>

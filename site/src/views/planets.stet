@@ -3,7 +3,7 @@
 import icons { Icon }
 import ../state/bests
 import ../state/game
-import ../state/voyage
+import ../state/navigation
 import ../worlds/atlas { PlanetNumber }
 import ../worlds/charted
 import ../worlds/recipe { Recipe }
@@ -11,7 +11,7 @@ import ./controls
 
 pub view ExpeditionButton() {
   fn set_out() {
-    voyage.set_out()
+    navigation.set_out()
     Window.focus("go")
   }
 

@@ -3,8 +3,6 @@ import browser
 import icons { Icon }
 import widgets/toasts
 import ../state/game
-import ../state/link
-import ../state/voyage
 
 live subject = if game.is_free_play { "throw" } else { "expedition" }
 
@@ -22,8 +20,7 @@ pub view ShareButton() {
 action copy_link() {
   skip if running
 
-  query = voyage.current.map(it => link.expedition_query(it.number)) else game.query()
-  address = "{window.location.origin}{window.location.pathname}{query}"
+  address = "{window.location.origin}{window.location.pathname}{game.query()}"
   if await Clipboard.write(address) {
     toasts.show("Copied a link to this {@subject}.", kind: :success)
   } else {
