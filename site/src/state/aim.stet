@@ -1,5 +1,6 @@
-// Turns drags and key presses into changes to a throw.
+// Turns drags and key presses into changes to a shot.
 import ../rules/flight { Throw, Vector, degrees_of, planet_radius, turn_between }
+import ../rules/shots { Shot, largest_drop, size_step, smallest_drop }
 
 // The arrow is this many cells long at no strength, and grows by a share of a cell for each step.
 const shortest_arrow = 12.0
@@ -41,26 +42,33 @@ pub fn dragged(throw: Throw, grip: Grip, point: Vector) -> Throw {
   }
 }
 
-// The three numbers that make a throw.
-pub table Dial | label: Str | least: Int | most: Int | unit: Str {
-  stand        | "Position" | 0          | 359       | "°"
-  angle        | "Angle"    | -80        | 80        | "°"
-  strength     | "Strength" | 0          | 100       | "%"
+// The four numbers that make a shot.
+pub table Dial | label: Str | least: Int    | most: Int    | step: Int | unit: Str {
+  stand        | "Position" | 0             | 359          | 1         | "°"
+  angle        | "Angle"    | -80           | 80           | 1         | "°"
+  strength     | "Strength" | 0             | 100          | 1         | "%"
+  size         | "Size"     | smallest_drop | largest_drop | size_step | ""
 }
 
-pub fn Dial.reading(self, throw: Throw) -> Int {
+pub fn Dial.reading(self, shot: Shot) -> Int {
   match self {
-    :stand => throw.stand
-    :angle => throw.angle
-    :strength => throw.strength
+    :stand => shot.throw.stand
+    :angle => shot.throw.angle
+    :strength => shot.throw.strength
+    :size => shot.size
   }
 }
 
-pub fn Dial.set(self, throw: Throw, reading: Int) -> Throw {
+pub fn Dial.written(self, reading: Int) -> Text { "{reading.with_commas()}{@unit}" }
+
+// A dial that has limits stops at them.
+pub fn Dial.set(self, shot: Shot, reading: Int) -> Shot {
+  Throw { stand, angle, strength } = shot.throw
   match self {
-    :stand => nearest(reading, throw.angle, throw.strength)
-    :angle => nearest(throw.stand, reading, throw.strength)
-    :strength => nearest(throw.stand, throw.angle, reading)
+    :stand => Shot { ..shot, throw: nearest(reading, angle, strength) }
+    :angle => Shot { ..shot, throw: nearest(stand, reading, strength) }
+    :strength => Shot { ..shot, throw: nearest(stand, angle, reading) }
+    :size => Shot { ..shot, size: reading.clamp(@least, @most) }
   }
 }
 

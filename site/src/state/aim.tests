@@ -22,7 +22,18 @@ test "an arrow that's dragged up into the sky stops at the widest angle" {
   expect dragged(from_top, :arrow, vec2(30.0, -120.0)).angle == 80
 }
 
-expect Dial.stand.set(from_top, -1).stand == 359 and Dial.stand.set(from_top, 360).stand == 0
+fn reading_once_set(dial: Dial, reading: Int) -> Int {
+  dial.reading(dial.set(Shot { throw: from_top, size: 5000 }, reading))
+}
 
-expect Dial.strength.set(from_top, 101).strength == 100
-  and Dial.angle.set(from_top, -81).angle == -80
+expect reading_once_set(:stand, -1) == 359 and reading_once_set(:stand, 360) == 0
+expect reading_once_set(:strength, 101) == 100 and reading_once_set(:angle, -81) == -80
+expect reading_once_set(:size, 500) == 1000 and reading_once_set(:size, 12_500) == 12_000
+
+test "a dial sets its own number, and leaves the other three" (throw: Throw, dial: Dial) {
+  before = Shot { throw, size: 5000 }
+  after = dial.set(before, dial.most)
+  for other in Dial.all {
+    expect other.reading(after) == if other == dial { dial.most } else { other.reading(before) }
+  }
+}

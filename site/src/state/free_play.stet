@@ -4,7 +4,7 @@ import ../rules/dig { Planet }
 import ../rules/flight { first_throw }
 import ../rules/shots { DropSize, Shot }
 import ../worlds/atlas { PlanetNumber }
-import ./aim { Dial }
+import ./hints
 import ./link
 import ./sound
 import ./watch
@@ -24,8 +24,7 @@ pub live shot = @dials.get(@number) else Shot { throw: first_throw, size: @own_s
 live size = @shot.size
 pub live planet: Planet = @level.planet_for(@size)
 
-// How many of the winning throw's dials the player has asked to be told.
-pub var hints: Size = 0
+pub var hints_taken: Size = 0
 
 // A finished dig is cleared away.
 pub fn aim(new_shot: Shot) {
@@ -34,17 +33,9 @@ pub fn aim(new_shot: Shot) {
   update_address()
 }
 
-// Tells one more dial, and sets all those that have been told. Three hints have to win, so the last
-// also gives up a size that wouldn't.
 pub fn take_hint() {
-  @hints = min(@hints + 1, Dial.all.size)
-  var hinted = copy @shot
-  for dial in Dial.all[..@hints] {
-    hinted.throw = dial.set(hinted.throw, dial.reading(@level.recipe.solution))
-  }
-
-  if @hints == Dial.all.size and @size != @own_size { hinted.size = @level.winning_size(@size) }
-  aim(hinted)
+  @hints_taken = min(@hints_taken + 1, hints.most)
+  aim(hints.followed(@shot, @level, @hints_taken))
 }
 
 pub fn throw() {
@@ -56,13 +47,13 @@ pub fn throw() {
 pub fn open(planet: PlanetNumber) {
   if planet == @number { return watch.clear() }
   watch.show(none)
-  @hints = 0
+  @hints_taken = 0
   @number = planet
 }
 
 // Makes way for an expedition, which has no hints and an address of its own.
 pub fn leave() {
-  @hints = 0
+  @hints_taken = 0
   update_address.stop()
 }
 

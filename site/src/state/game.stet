@@ -2,7 +2,7 @@
 // each question and each order goes to free_play.stet or to voyage.stet.
 import ../rules/dig { Planet }
 import ../rules/flight { Throw }
-import ../rules/shots { Shot, largest_drop, smallest_drop }
+import ../rules/shots { Shot }
 import ../worlds/atlas { PlanetNumber }
 import ./aim { Dial }
 import ./forecast { Forecast }
@@ -57,13 +57,8 @@ fn give(order: Order) {
 }
 
 pub fn aim(throw: Throw) { give(:aim(Shot { ..@shot, throw })) }
-pub fn turn(dial: Dial, steps: Int) { aim(dial.set(@throw, dial.reading(@throw) + steps)) }
-
-// This dial stops at its limits.
-pub fn set_size(units: Int) {
-  give(:aim(Shot { ..@shot, size: units.clamp(smallest_drop, largest_drop) }))
-}
-
+pub fn set(dial: Dial, reading: Int) { give(:aim(dial.set(@shot, reading))) }
+pub fn turn(dial: Dial, steps: Int) { set(dial, dial.reading(@shot) + steps * dial.step) }
 pub fn take_hint() { give(:hint) }
 pub fn stop() { give(:stop) }
 

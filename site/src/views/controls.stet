@@ -1,6 +1,5 @@
-// The dials that set a throw, and the buttons that make it.
+// The dials that set a shot, and the buttons that throw it.
 import icons { Icon }
-import ../rules/shots { largest_drop, size_step, smallest_drop }
 import ../state/aim { Dial }
 import ../state/game
 import ../state/navigation
@@ -83,23 +82,6 @@ view NextPlanetButton() {
 
 view Dials() {
   for dial in Dial.all {
-    <Slider
-      id={dial.name}
-      label={dial.label}
-      least={dial.least}
-      most={dial.most}
-      reading={dial.reading(game.throw)}
-      unit={dial.unit}
-      on.set={game.aim(dial.set(game.throw, value))}
-    />
+    <Slider dial={dial} reading={dial.reading(game.shot)} on.set={game.set(dial, value)}/>
   }
-  <Slider
-    id="size"
-    label="Size"
-    least={smallest_drop}
-    most={largest_drop}
-    step={size_step}
-    reading={game.shot.size}
-    on.set={game.set_size(value)}
-  />
 }

@@ -1,11 +1,10 @@
 // Playing by keyboard.
 import browser
 import widgets/shortcuts { Command, Listener }
-import ../rules/shots { size_step }
 import ../state/aim { Dial }
 import ../state/game
 
-pub type Move = turn(Dial, Int) | resize(units: Int) | go | hint | stop
+pub type Move = turn(Dial, Int) | go | hint | stop
 
 pub live commands: List<Command<Move>> = if game.is_free_play {
   commands_with("Stop the dig", [Command { id: :hint, label: "Take a hint", keys: "h" }])
@@ -23,8 +22,8 @@ fn commands_with(escape_label: Str, extras: List<Command<Move>>) -> List<Command
     Command { id: :turn(:angle, 1), label: "Aim clockwise", keys: "d" },
     Command { id: :turn(:strength, 1), label: "Throw harder", keys: "w" },
     Command { id: :turn(:strength, -1), label: "Throw more gently", keys: "s" },
-    Command { id: :resize(size_step), label: "Choose a larger drop", keys: "e" },
-    Command { id: :resize(-size_step), label: "Choose a smaller drop", keys: "q" },
+    Command { id: :turn(:size, 1), label: "Choose a larger drop", keys: "e" },
+    Command { id: :turn(:size, -1), label: "Choose a smaller drop", keys: "q" },
   ]
 
   always + extras
@@ -39,7 +38,6 @@ pub fn press(event: KeyEvent) {
   move = @listener.press(event, @commands) else return
   match move {
     :turn(dial, steps) => game.turn(dial, steps)
-    :resize(units) => game.set_size(game.shot.size + units)
     _ if event.repeat => {}
     :go => game.go()
     :hint => game.take_hint()

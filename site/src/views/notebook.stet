@@ -25,9 +25,7 @@ pub view Notebook() {
       wording.about_dig(playback.dig)
     }
   } else {
-    wording.while_aiming(
-      game.level.recipe.solution, free_play.hints, game.shot.size, game.level.planet.units,
-    )
+    wording.while_aiming(game.level, free_play.hints_taken, game.shot.size)
   }
 
   <div class="notebook" class.expedition={not game.is_free_play}>

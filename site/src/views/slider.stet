@@ -2,6 +2,7 @@
 // there to scroll the page, so this holds the new reading back until it's clear that it was meant.
 import browser
 import icons { Icon }
+import ../state/aim { Dial }
 import ../state/game
 
 // A browser has begun to scroll, if it's going to, before a finger has gone this many pixels.
@@ -13,16 +14,7 @@ type Finger =
   | dragging(reading_before: Int)
   | ignored
 
-pub view Slider(
-  id: Literal,
-  label: Str,
-  least: Int,
-  most: Int,
-  step: Int = 1,
-  reading: Int,
-  unit: Str = "",
-  on.set: Int,
-) {
+pub view Slider(dial: Dial, reading: Int, on.set: Int) {
   var finger = Finger.away
   live thumb = if @finger is :undecided(_, _, some(held)) { held } else { reading }
 
@@ -65,20 +57,20 @@ pub view Slider(
   }
 
   <fieldset class="dial" disabled={not game.can_aim}>
-    <label for={id}>{label}</label>
+    <label for={dial.name}>{dial.label}</label>
     <button
       class="ghost icon small"
-      aria-label="Decrease {label.lower_ascii()}"
-      on.click={on.set(reading - step)}
+      aria-label="Decrease {dial.label.lower_ascii()}"
+      on.click={on.set(reading - dial.step)}
     >
       <Icon name={icons.minus}/>
     </button>
     <input
-      id={id}
+      id={dial.name}
       type="range"
-      min={least}
-      max={most}
-      step={step}
+      min={dial.least}
+      max={dial.most}
+      step={dial.step}
       value={@thumb}
       on.input={slide(value)}
       on.pointerdown={press(event)}
@@ -91,11 +83,11 @@ pub view Slider(
     />
     <button
       class="ghost icon small"
-      aria-label="Increase {label.lower_ascii()}"
-      on.click={on.set(reading + step)}
+      aria-label="Increase {dial.label.lower_ascii()}"
+      on.click={on.set(reading + dial.step)}
     >
       <Icon name={icons.plus}/>
     </button>
-    <span class="reading">"{reading.with_commas()}{unit}"</span>
+    <span class="reading">{dial.written(reading)}</span>
   </fieldset>
 }

@@ -1,11 +1,11 @@
 // What the notebook says about a dig and its treasures.
 import ../rules/dig { Dig }
-import ../rules/flight { Throw }
-import ../rules/shots { smallest_drop }
+import ../rules/shots { DropSize, smallest_drop }
 import ../rules/treasure { Fate, Treasure }
-import ../state/aim { Dial }
 import ../state/forecast { Outlook }
+import ../state/hints
 import ../trade/mine { Lot, Mine, price_of }
+import ../worlds/recipe { Level }
 
 pub type Tone = plain | good | dry | warning | bad
 pub data Remark { text: Text, tone: Tone }
@@ -49,15 +49,16 @@ pub fn about_lot(lot: Lot) -> Remark {
 }
 
 // The hints are for the planet's own size, so they name that while the dial is at another.
-pub fn while_aiming(solution: Throw, hints: Size, size: Int, own_size: Int) -> Text {
-  if hints == 0 {
+pub fn while_aiming(level: Level, hints_taken: Size, size: DropSize) -> Text {
+  if hints_taken == 0 {
     return "Drag on the planet to aim, or in the sky to walk round it."
   }
 
-  told =
-    Dial.all[..hints].map(dial => "{dial.label.lower_ascii()} {dial.reading(solution)}{dial.unit}")
-  reminder = if size == own_size { "" } else { ", size {own_size.with_commas()}" }
-  "The chemist's notes say: {told.join(", ")}{reminder}."
+  winner = hints.winning_shot(level)
+  var named = hints.told(hints_taken)
+  if size != winner.size { named.push(:size) }
+  notes = named.map(dial => "{dial.label.lower_ascii()} {dial.written(dial.reading(winner))}")
+  "The chemist's notes say: {notes.join(", ")}."
 }
 
 pub fn about_dig(dig: Dig) -> Text {
