@@ -6,16 +6,16 @@ import widgets/tooltips
 import ./state/game
 import ./state/sound
 import ./state/voyage
-import ./views/echo
 import ./views/help { HelpButton }
 import ./views/keys
 import ./views/notebook { Notebook }
 import ./views/planets { ExpeditionButton, Planets }
 import ./views/share { ShareButton }
 import ./views/stage { Stage }
+import ./views/stray_clicks
 
 view Page() {
-  <div class="game dark" on.mount={echo.silence_echoes()} on.keydown={keys.press(event)}>
+  <div class="game dark" on.mount={stray_clicks.silence_echoes()} on.keydown={keys.press(event)}>
     <header class="bar">
       <h1>"The Drop That " <em>"Dissolves Everything"</em></h1>
       <ExpeditionButton/>

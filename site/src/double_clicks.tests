@@ -230,3 +230,21 @@ test "a double click or tap on a button that opens a dialog leaves it open" {
   _ = press_twice(tab, "How to play", is_by_finger)
   expect tab.is_visible(css(".help"))
 }
+
+test "the summary's buttons wait half a second after a dig, but not after a reload" {
+  set_time_limit(120s)
+  button = each("Play it afresh", "New expedition")
+  is_reloaded = each(false, true)
+  tab = open_game(address: "/?expedition=9")
+  buy_and_skip(tab, shot(100, 50, 70, 12_000))
+  buy_and_skip(tab, shot(240, -80, 80, 8000))
+  for pause in [0ms, 240ms] {
+    wait(pause)
+    tab.press_in(button, "enter")
+    expect purse(tab) == "0 coins"
+  }
+
+  if is_reloaded { tab.reload() } else { wait(270ms) }
+  tab.press_in(button, "enter")
+  expect purse(tab) == "200 coins"
+}

@@ -7,6 +7,7 @@ import ../state/voyage
 import ../state/watch
 import ../worlds/atlas { PlanetNumber }
 import ./slider { Slider }
+import ./stray_clicks
 
 pub view Controls() {
   <div class="controls">
@@ -22,9 +23,12 @@ pub view Controls() {
   </div>
 }
 
-// The second half of a double click would be about the next planet.
+// A repeat would be about the next planet.
 view FlyOnButton() {
-  <button disabled={watch.is_digging} on.click={if event.click_count <= 1 { voyage.fly_on() }}>
+  <button
+    disabled={watch.is_digging}
+    on.click={if not stray_clicks.is_repeat(event) { voyage.fly_on() }}
+  >
     <Icon name={icons.rocket}/>"Fly on"
   </button>
 }
@@ -51,9 +55,9 @@ live go_label = if @is_mined_out {
   "Aim again"
 }
 
-// The second half of a double click would skip the dig that the first half began.
+// A repeat would skip the dig that the first click began.
 fn press_go(event: PointerEvent) {
-  if event.click_count <= 1 { game.go() }
+  if not stray_clicks.is_repeat(event) { game.go() }
 }
 
 fn stop() {
@@ -66,16 +70,9 @@ pub fn visit(planet: PlanetNumber) {
   Window.focus("go")
 }
 
-// This appears where Stop was, so a click in its first half second was meant for that.
+// This appears where Stop was.
 view NextPlanetButton() {
-  var is_ready = false
-
-  task get_ready {
-    await sleep(500ms)
-    @is_ready = true
-  }
-
-  <button on.click={if @is_ready { visit(atlas.after(game.number)) }}>
+  <button on.click={if not stray_clicks.is_too_soon { visit(atlas.after(game.number)) }}>
     "Next planet"
   </button>
 }

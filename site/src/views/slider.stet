@@ -4,6 +4,7 @@ import browser
 import icons { Icon }
 import ../state/aim { Dial }
 import ../state/game
+import ./stray_clicks
 
 // A browser has begun to scroll, if it's going to, before a finger has gone this many pixels.
 const shortest_drag = 16.0
@@ -22,10 +23,13 @@ pub view Slider(dial: Dial, reading: Int, on.set: Int) {
     @finger = if event.touch or event.pen { :undecided(event.x, event.y, none) } else { :away }
   }
 
-  // A touch whose press wasn't heard is an echo, though the browser still slides for it. The
-  // listener is passive, so that a scroll doesn't wait for it.
+  // An echo never reaches `press`, though the browser still slides for it. The listener is passive,
+  // so that a scroll doesn't wait for it.
   fn ignore_echoes(input: HTMLElement) {
-    input.on_touchstart(_ => if @finger == :away { @finger = :ignored }, passive: true)
+    input.on_touchstart(
+      _ => if stray_clicks.is_echo and @finger == :away { @finger = :ignored },
+      passive: true,
+    )
   }
 
   fn slide(new_reading: Int) {

@@ -1,10 +1,9 @@
 // How an expedition went, and the buttons that begin another.
 import fields
 import extra/data_table
-import ../state/game
 import ../state/voyage
-import ../state/watch
 import ../trade/expedition { Account, ExpeditionNumber }
+import ./stray_clicks
 import ./wording { coins }
 
 // Two planets can have the same name, so a row goes by its place on the way.
@@ -37,9 +36,7 @@ pub view Summary(number: ExpeditionNumber, accounts: List<Account>, purse: Int) 
   </div>
 }
 
-// The summary appears where Skip to the end and Fly on were, so a late click or the second half of
-// a double one was meant for those.
+// The summary appears where Skip to the end and Fly on were.
 fn begin(number: ExpeditionNumber, event: PointerEvent) {
-  has_just_ended = watch.playback?.age_of(:over) is some(seconds) and seconds < 0.5
-  if event.click_count <= 1 and not has_just_ended { voyage.begin(number) }
+  if not stray_clicks.is_too_soon and not stray_clicks.is_repeat(event) { voyage.begin(number) }
 }
