@@ -2,10 +2,10 @@
 import icons { Icon }
 import ../state/aim { Dial }
 import ../state/game
-import ../state/navigation
 import ../state/voyage
 import ../state/watch
-import ../worlds/atlas { PlanetNumber }
+import ./focus
+import ./planets { NextPlanetButton }
 import ./slider { Slider }
 import ./stray_clicks
 
@@ -15,7 +15,12 @@ pub view Controls() {
     <Dials key={game.place}/>
     <div class="buttons">
       // It stays one button throughout, so that it keeps the focus and Space goes on working.
-      <button id="go" class="primary" aria-disabled={@is_mined_out} on.click={press_go(event)}>
+      <button
+        id={focus.go_id}
+        class="primary"
+        aria-disabled={@is_mined_out}
+        on.click={press_go(event)}
+      >
         {@go_label}
       </button>
       if game.is_free_play { <FreePlayButton/> } else { <FlyOnButton/> }
@@ -62,19 +67,7 @@ fn press_go(event: PointerEvent) {
 
 fn stop() {
   game.stop()
-  Window.focus("go")
-}
-
-pub fn visit(planet: PlanetNumber) {
-  navigation.visit(planet)
-  Window.focus("go")
-}
-
-// This appears where Stop was.
-view NextPlanetButton() {
-  <button on.click={if not stray_clicks.is_too_soon { visit(atlas.after(game.number)) }}>
-    "Next planet"
-  </button>
+  focus.pass_to_go()
 }
 
 view Dials() {

@@ -2,16 +2,15 @@
 import icons { Icon }
 import widgets/dialog
 import widgets/shortcuts
+import ./focus
 import ./keys
 
 pub view HelpButton() {
   var is_open = false
 
-  // If a key opened the help, its button gets the focus back as it closes.
   fn close(event: PointerEvent) {
     @is_open = false
-    await next_draw()
-    if event.click_count > 0 { keys.free_space() }
+    await focus.after_closing_dialog(event)
   }
 
   <button

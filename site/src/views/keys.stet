@@ -50,13 +50,3 @@ fn is_for_focused_control(event: KeyEvent) -> Bool {
   tag = document.active_element?.tag_name else ""
   (tag == "BUTTON" and event.key == " ") or (tag == "INPUT" and event.key.starts_with("Arrow"))
 }
-
-// Not every press that focuses a button ends in a click, but a mouse's or a finger's has a release.
-// That comes before any click, so the help doesn't give the focus back to its own button.
-task follow_presses { document.on_mouseup(_ => free_space(), capture: true) }
-
-// A button that has the focus would keep Space, so this passes it to the one that throws.
-pub fn free_space() {
-  if document.active_element?.tag_name != "BUTTON" { return }
-  if document.get_element_by_id("go") is some(go) { go.focus(prevent_scroll: true) }
-}

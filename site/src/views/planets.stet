@@ -1,5 +1,5 @@
-// The row of planets to choose from, each with the player's best haul, and the way to an
-// expedition.
+// The buttons that go somewhere: the row of planets, each with the player's best haul, Next planet,
+// and the way to an expedition.
 import icons { Icon }
 import ../state/bests
 import ../state/game
@@ -7,16 +7,29 @@ import ../state/navigation
 import ../worlds/atlas { PlanetNumber }
 import ../worlds/charted
 import ../worlds/recipe { Recipe }
-import ./controls
+import ./focus
+import ./stray_clicks
 
 pub view ExpeditionButton() {
   fn set_out() {
     navigation.set_out()
-    Window.focus("go")
+    focus.pass_to_go()
   }
 
   <button class="set-out" aria-current={if not game.is_free_play { "true" }} on.click={set_out()}>
     <Icon name={icons.rocket}/>"Expedition"
+  </button>
+}
+
+fn visit(planet: PlanetNumber) {
+  navigation.visit(planet)
+  focus.pass_to_go()
+}
+
+// This appears where Stop was.
+pub view NextPlanetButton() {
+  <button on.click={if not stray_clicks.is_too_soon { visit(atlas.after(game.number)) }}>
+    "Next planet"
   </button>
 }
 
@@ -29,7 +42,7 @@ pub view Planets() {
       aria-label="An uncharted planet"
       aria-current={if game.is_free_play and not atlas.is_charted(game.number) { "true" }}
       data-tip="An uncharted planet, new each time"
-      on.click={controls.visit(atlas.random_uncharted())}
+      on.click={visit(atlas.random_uncharted())}
     >
       <span><Icon name={icons.dices}/></span>
     </button>
@@ -50,7 +63,7 @@ view Orb(number: PlanetNumber, recipe: Recipe) {
     aria-label={@label}
     aria-current={if game.number == number { "true" }}
     data-tip={@label}
-    on.click={controls.visit(number)}
+    on.click={visit(number)}
   >
     <span>
       if @best == @total { <Icon name={icons.star}/> } else { "{number}" }
