@@ -1,7 +1,7 @@
 import test_tabs { TestColor, css, wait }
 import ./probes { color_at, expect_picture_of, is_ruby_red, looks_like, open_game, throw_and_skip }
-import ./rules/dig { Dig }
 import ./rules/flight { Throw, bearing, nearest_spot }
+import ./samples { first_dig }
 import ./worlds/charted
 
 with test_tabs
@@ -12,11 +12,9 @@ test "the picture shows the planet, then the tunnels that were dug, and then the
   tab = open_game()
   expect_picture_of(tab, planet.ground)
 
-  var dig = Dig(planet, Throw { stand: 0, angle: 45, strength: 50 })
-  dig.finish()
   tab.click("Throw the drop")
   wait(16s)
-  expect_picture_of(tab, dig.ground)
+  expect_picture_of(tab, first_dig().ground)
 
   tab.click("Aim again")
   wait(500ms)

@@ -3,7 +3,7 @@ import test_tabs { BrowserTab, css, role, wait }
 import ./probes {
   buy_and_skip, dials, everything, ledger, open_game, purse, set_shot, status, throw_and_skip,
 }
-import ./trade/mine { shot }
+import ./samples { costly_shot, ruinous_shot, shot }
 
 with test_tabs
 
@@ -30,8 +30,8 @@ test "Space throws at the next planet after a double click on Next planet" {
 test "Space throws after a double click on Play it afresh, and leaves the size" {
   set_time_limit(120s)
   tab = open_game(address: "/?expedition=9")
-  buy_and_skip(tab, shot(100, 50, 70, 12_000))
-  buy_and_skip(tab, shot(240, -80, 80, 8000))
+  buy_and_skip(tab, costly_shot)
+  buy_and_skip(tab, ruinous_shot)
   wait(1s)
   tab.double_click("Play it afresh")
   tab.press("space")
@@ -64,8 +64,8 @@ fn bring_up(tab: BrowserTab, button: Fleeting) {
     :stay | :leave => tab.click("Fly on")
     :keep | :abandon => tab.visit("/?expedition=10")
     :afresh | :new_expedition => {
-      buy_and_skip(tab, shot(100, 50, 70, 12_000))
-      buy_and_skip(tab, shot(240, -80, 80, 8000))
+      buy_and_skip(tab, costly_shot)
+      buy_and_skip(tab, ruinous_shot)
     }
     :close_help => tab.click("How to play")
     :dismiss => tab.click("Copy a link to this throw")
@@ -236,8 +236,8 @@ test "the summary's buttons wait half a second after a dig, but not after a relo
   button = each("Play it afresh", "New expedition")
   is_reloaded = each(false, true)
   tab = open_game(address: "/?expedition=9")
-  buy_and_skip(tab, shot(100, 50, 70, 12_000))
-  buy_and_skip(tab, shot(240, -80, 80, 8000))
+  buy_and_skip(tab, costly_shot)
+  buy_and_skip(tab, ruinous_shot)
   for pause in [0ms, 240ms] {
     wait(pause)
     tab.press_in(button, "enter")

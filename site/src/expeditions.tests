@@ -5,7 +5,7 @@ import ./probes {
   buy_and_skip, dials, expect_picture_of, figures, ledger, open_game, purse, remarks, set_shot,
   status, tag_of,
 }
-import ./trade/mine { Mine, shot }
+import ./samples { costly_shot, dizzy_button, shot }
 import ./worlds/atlas
 
 with test_tabs
@@ -59,8 +59,7 @@ test "a second drop brings water to a stranded pearl, as its forecast says" {
 
 test "a reload changes nothing, and no drop is sold once the last treasure has been" {
   set_time_limit(120s)
-  var mine = Mine(atlas.level(9))
-  mine.work(shot(240, -80, 80, 5000))
+  mine = dizzy_button([shot(240, -80, 80, 5000)])
   tab = set_out()
   buy_and_skip(tab, shot(240, -80, 80, 5000))
   expect remarks(tab) == ["Passage too narrow", "Sold", "Sold"] and purse(tab) == "230 coins"
@@ -114,7 +113,7 @@ test "a throw is final, whether it's escaped, reloaded or left" {
 test "the size falls to what the purse can afford, and a pearl keeps its number when the other goes" {
   set_time_limit(120s)
   tab = set_out()
-  buy_and_skip(tab, shot(100, 50, 70, 12_000))
+  buy_and_skip(tab, costly_shot)
   expect remarks(tab)[..2] == ["Dissolved", "Dissolved"]
   expect figures(tab)[1..] == ["80 coins", "80 coins"] and dials(tab)[3] == "8,000"
   tab.press("e")

@@ -2,8 +2,9 @@
 import random
 import test_tabs { BrowserTab, css, wait }
 import ./probes { color_at, dials, ledger, open_game, point_at, remarks, status }
-import ./rules/dig { Dig, Planet }
+import ./rules/dig { Planet }
 import ./rules/flight { Throw, nearest_spot }
+import ./samples { finished }
 import ./worlds/atlas { PlanetNumber }
 import ./worlds/charted
 
@@ -104,8 +105,7 @@ fn Model.take_hint(edit self, tab: BrowserTab) {
   @hints += 1
   if @hints < 3 { return }
   level = atlas.level(@now().planet)
-  var dig = Dig(Planet { ..level.planet, units: @now().size }, level.recipe.solution)
-  dig.finish()
+  dig = finished(Planet { ..level.planet, units: @now().size }, level.recipe.solution)
   if dig.recovered_count() < dig.treasures.size { @steps[@at].size = level.recipe.units }
 }
 

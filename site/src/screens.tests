@@ -2,7 +2,7 @@
 import random
 import test_tabs { BoundingBox, BrowserTab, css, wait }
 import ./probes { buy_and_skip, open_game }
-import ./trade/mine { shot }
+import ./samples { costly_shot, ruinous_shot }
 
 with test_tabs
 
@@ -99,8 +99,8 @@ test "they show however a planet is opened, even if the page had been scrolled" 
   match opening {
     :next_planet | :back => for _ in 0..2 { tab.press("space") }
     :afresh => {
-      buy_and_skip(tab, shot(100, 50, 70, 12_000))
-      buy_and_skip(tab, shot(240, -80, 80, 8000))
+      buy_and_skip(tab, costly_shot)
+      buy_and_skip(tab, ruinous_shot)
     }
     :fly_on | :reload => {}
   }

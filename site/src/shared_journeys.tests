@@ -4,8 +4,8 @@ import random
 import test_tabs { BrowserTab, css, role, wait }
 import ./probes { dials, expect_picture_of, figures, open_game, remarks, set_shot }
 import ./rules/shots { Shot }
+import ./samples { shot }
 import ./trade/expedition { Expedition }
-import ./trade/mine { shot }
 
 with test_tabs
 

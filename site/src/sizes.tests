@@ -4,7 +4,7 @@ import ./probes {
   buy_and_skip, color_at, dials, expect_picture_of, ledger, open_game, purse, remarks, status,
   throw_and_skip,
 }
-import ./trade/mine { Mine, shot }
+import ./samples { costly_shot, dizzy_button, shot }
 import ./worlds/atlas
 
 with test_tabs
@@ -69,10 +69,9 @@ test "the size can't be changed mid-dig, outlasts the dig, and clears it away if
 
 test "a size never passes between free play and an expedition, which is left as it was" {
   set_time_limit(120s)
-  var mine = Mine(atlas.level(9))
-  mine.work(shot(100, 50, 70, 12_000))
+  mine = dizzy_button([costly_shot])
   tab = open_game(address: "/?expedition=9")
-  buy_and_skip(tab, shot(100, 50, 70, 12_000))
+  buy_and_skip(tab, costly_shot)
   expect purse(tab) == "80 coins" and size(tab) == "8,000"
   saved = tab.stored(:local, "expedition")
 

@@ -3,7 +3,7 @@ import random
 import test_tabs { BrowserTab, css, wait }
 import ./probes { dials, everything, figures, open_game, purse, remarks, set_shot, throw_and_skip }
 import ./rules/flight { bearing }
-import ./trade/mine { shot }
+import ./samples { shot }
 
 with test_tabs
 

@@ -4,6 +4,7 @@ import ../rules/dig { Dig }
 import ../rules/flight { nearest_spot }
 import ../rules/grid { Spot }
 import ../rules/treasure { Kind }
+import ../samples { finished }
 import ../worlds/atlas
 import ./pen { half_view }
 
@@ -40,8 +41,7 @@ test "the treasures that these throws recover come to rest apart" {
     (7, Throw { stand: 120, angle: -72, strength: 75 }, 4),
     (8, Throw { stand: 205, angle: 58, strength: 68 }, 5),
   )
-  var dig = Dig(atlas.level(planet).planet, throw)
-  dig.finish()
+  dig = finished(atlas.level(planet).planet, throw)
   expect dig.recovered_count() == count
   expect_all_in_view(dig.treasures, throw)
 }
@@ -70,8 +70,8 @@ test "so do any five, wherever they come out and the chemist stands" (
 test "no treasure's place changes while the others are still rising" {
   level = atlas.level(each(7, 8, 357))
   throw = level.recipe.solution
-  var dig = Dig(level.planet, throw), skipped = Dig(level.planet, throw)
-  skipped.finish()
+  var dig = Dig(level.planet, throw)
+  skipped = finished(level.planet, throw)
   while dig.phase != :over {
     dig.advance()
     if dig.recovered_count() > 0 {

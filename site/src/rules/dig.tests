@@ -1,3 +1,4 @@
+import ../samples { finished }
 import ./flight { center_of, planet_radius }
 import ./treasure { Fate, Kind }
 
@@ -21,25 +22,19 @@ fn ball(
 
 fn at(kind: Kind, x: Int, y: Int) -> Treasure { Treasure { kind, home: Spot { x, y } } }
 
-fn finished(planet: Planet, throw: Throw = let_go) -> Dig {
-  var dig = Dig(planet, throw)
-  dig.finish()
-  dig
-}
-
 fn fates(dig: Dig) -> List<Fate> { dig.treasures.map(treasure => treasure.fate) }
 
 test "each treasure meets the fate that its place deserves" {
   // The drop starts 7 cells wide.
   treasures = [at(:pearl, 7, -68), at(:pearl, 0, -50), at(:pearl, 40, 0), at(:crown, -10, -25)]
-  dig = finished(ball(:chalk, treasures: treasures))
+  dig = finished(ball(:chalk, treasures: treasures), let_go)
   expect fates(dig)[0] is :recovered(_)
   expect fates(dig)[1..] == [Fate.lost, :stranded(:sealed), :stranded(:narrow)]
   expect dig.recovered_count() == 1
 }
 
 test "without groundwater, nothing floats" {
-  dig = finished(ball(:chalk, treasures: [at(:pearl, 7, -68)], has_spring: false))
+  dig = finished(ball(:chalk, treasures: [at(:pearl, 7, -68)], has_spring: false), let_go)
   expect fates(dig) == [Fate.stranded(:dry)]
 }
 
@@ -54,7 +49,7 @@ test "chalk slows the drop least, and iron most" {
 }
 
 test "a drop that's stuck swinging in its own shaft boils away" {
-  dig = finished(ball(:chalk))
+  dig = finished(ball(:chalk), let_go)
   expect dig.drop.wasted > 1000
   expect dig.drop.wasted + dig.drop.dissolved.chalk == 3000
 }
@@ -64,7 +59,7 @@ test "watching a dig ends the same way as skipping it" {
   planet = ball(:clay, treasures: [at(:pearl, 7, -68), at(:ruby, 20, 30)])
   var watched = Dig(planet, throw)
   while watched.phase != :over { watched.advance() }
-  skipped = finished(planet, throw: throw)
+  skipped = finished(planet, throw)
   expect watched.ground == skipped.ground and watched.drop == skipped.drop
   expect watched.treasures == skipped.treasures
 }
@@ -91,11 +86,11 @@ test "boiling starts after 600 ticks in a row without rock, and takes 25 units a
 
 test "a drop that never runs out of chalk spends every last unit on it" {
   units = each(1, 4, 39, 40, 41, 300)
-  dig = finished(ball(:chalk, units: units))
+  dig = finished(ball(:chalk, units: units), let_go)
   expect dig.drop.dissolved.chalk == units and dig.drop.wasted == 0
 }
 
 test "two treasures that share a shaft don't block each other" {
-  dig = finished(ball(:chalk, treasures: [at(:pearl, 7, -68), at(:pearl, -7, -68)]))
+  dig = finished(ball(:chalk, treasures: [at(:pearl, 7, -68), at(:pearl, -7, -68)]), let_go)
   expect dig.recovered_count() == 2
 }

@@ -1,8 +1,6 @@
 import ../rules/grid { Spot }
-import ../trade/mine { Steps }
+import ../samples { ChartedIndex, Steps, finished }
 import ../worlds/charted
-
-type ChartedIndex = Int where 0 <= it < 8
 
 test "the forecast is the start of what really happens" (throw: Throw) {
   set_time_limit(120s)
@@ -85,8 +83,7 @@ test "the forecast of a winning throw opens caves, dooms nothing and stops short
   thirst = charted.recipes[3].level().planet
   solution = charted.recipes[3].solution
   forecast = Forecast(thirst, solution)
-  var dig = Dig(thirst, solution)
-  dig.finish()
+  dig = finished(thirst, solution)
   expect forecast.outlooks[0].1 == :opened
     and forecast.outlooks.all(((_, outlook)) => outlook != :doomed)
   expect forecast.trail.size < dig.trail.size * 4 / 5

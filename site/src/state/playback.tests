@@ -1,5 +1,6 @@
 import ../rules/dig { Phase }
 import ../rules/ground { Ground }
+import ../samples { ChartedIndex }
 import ../worlds/charted
 
 // Its spin keeps a drop in the soft outer rock, so falls are longest here.
@@ -41,8 +42,6 @@ test "a drop that finds no rock starts to boil after two seconds by the clock" {
   _ = playback.advance(0.02)
   expect playback.dig.drop.units < 3000 and playback.dig.is_boiling()
 }
-
-type ChartedIndex = Int where 0 <= it < 8
 
 fn watched(planet: Planet, throw: Throw) -> Playback {
   var playback = Playback(planet, throw)

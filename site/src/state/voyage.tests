@@ -5,7 +5,7 @@ import ../probes {
   buy_and_skip, dials, expect_picture_of, figures, open_game, purse, remarks, set_shot,
   throw_and_skip,
 }
-import ../trade/mine { Mine, shot }
+import ../samples { costly_shot, dizzy_button, ruinous_shot, shot }
 import ../worlds/atlas
 
 with test_tabs
@@ -81,8 +81,8 @@ test "so does Back, to an expedition that has since been given up" {
 test "a finished expedition gives its summary to its own link, and gives way to another unasked" {
   set_time_limit(120s)
   tab = open_game(address: "/?expedition=9")
-  buy_and_skip(tab, shot(100, 50, 70, 12_000))
-  buy_and_skip(tab, shot(240, -80, 80, 8000))
+  buy_and_skip(tab, costly_shot)
+  buy_and_skip(tab, ruinous_shot)
   tab.click("Pebble, best 0 of 2")
   tab.back()
   expect tab.is_visible("Play it afresh")
@@ -123,8 +123,7 @@ test "an expedition's link has only its number" {
 
 test "a dial in a second tab doesn't undo a throw in the first" {
   set_time_limit(120s)
-  var mine = Mine(atlas.level(9))
-  mine.work(shot(240, -80, 80, 5000))
+  mine = dizzy_button([shot(240, -80, 80, 5000)])
   (first, second) = (open_game(address: "/?expedition=9"), open_game(address: "/?expedition=9"))
   buy_and_skip(first, shot(240, -80, 80, 5000))
   second.click("Increase angle")
@@ -183,8 +182,8 @@ test "an expedition goes on in a browser that can't save it" {
 test "the button begins a new expedition after one that ended unseen" {
   set_time_limit(120s)
   tab = open_game(address: "/?expedition=9")
-  buy_and_skip(tab, shot(100, 50, 70, 12_000))
-  set_shot(tab, shot(240, -80, 80, 8000))
+  buy_and_skip(tab, costly_shot)
+  set_shot(tab, ruinous_shot)
   tab.click("Throw the drop")
   tab.click("Pebble, best 0 of 2")
   tab.click("Expedition")

@@ -1,4 +1,4 @@
-import ./mine { Standing, shot }
+import ../samples { costly_shot, shot }
 
 fn throw_at(edit expedition: Expedition, next: Shot) {
   expedition.aim(next)
@@ -7,7 +7,7 @@ fn throw_at(edit expedition: Expedition, next: Shot) {
 
 test "the size falls to what the purse can afford, and an empty purse ends the expedition" {
   var expedition = Expedition(9)
-  throw_at(edit expedition, shot(100, 50, 70, 12_000))
+  throw_at(edit expedition, costly_shot)
   expect (expedition.purse, expedition.dials.size) == (80, 8000)
   throw_at(edit expedition, shot(240, -80, 80, 12_000))
   expect expedition.stage == :over and expedition.purse == 0
@@ -17,7 +17,7 @@ test "the size falls to what the purse can afford, and an empty purse ends the e
 
 test "a sale rescues a purse that was spent, and the next planet's drop is one that it can pay for" {
   var expedition = Expedition(9)
-  throw_at(edit expedition, shot(100, 50, 70, 12_000))
+  throw_at(edit expedition, costly_shot)
   throw_at(edit expedition, shot(0, 45, 50, 8000))
   expect expedition.stage == :dug and expedition.purse == 40
   expedition.fly_on()
@@ -27,7 +27,7 @@ test "a sale rescues a purse that was spent, and the next planet's drop is one t
 test "10 coins are enough to go on with, and 5 aren't" {
   (size, purse, stage) = each((7000, 10, Stage.dug), (7500, 5, Stage.over))
   var expedition = Expedition(9)
-  throw_at(edit expedition, shot(100, 50, 70, 12_000))
+  throw_at(edit expedition, costly_shot)
   throw_at(edit expedition, shot(240, -80, 80, size))
   expect (expedition.purse, expedition.stage) == (purse, stage)
 }

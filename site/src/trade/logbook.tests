@@ -1,8 +1,8 @@
 import ../rules/dig { Dig, Planet }
 import ../rules/flight { Throw }
 import ../rules/treasure { Kind }
+import ../samples { Steps, shot }
 import ../worlds/atlas
-import ./mine { Steps, shot }
 
 fn play_all(edit logbook: Logbook, moves: [Move]) {
   for move in moves { logbook.play(move, logbook.turn) }
@@ -36,7 +36,7 @@ test "a tab that has missed any move but aiming can make none of its own" {
   expect json.encode(logbook) == saved
 }
 
-// The ticket's rules, written plainly, with nothing saved.
+// An expedition's rules, written plainly, with nothing saved.
 type Model {
   number: Int,
   planet: Planet,

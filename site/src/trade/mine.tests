@@ -2,20 +2,13 @@ import ../rules/drop { Tally }
 import ../rules/flight { Throw }
 import ../rules/grid
 import ../rules/ground { rocks }
+import ../samples { Steps, dizzy_button, shot }
 import ../worlds/atlas { PlanetNumber }
-
-pub fn shot(stand: Int, angle: Int, strength: Int, size: Int) -> Shot {
-  Shot { throw: Throw { stand, angle, strength }, size }
-}
-
-// It has an ammonite and two pearls.
-fn dizzy_button() -> Mine { Mine(atlas.level(9)) }
 
 fn standings(mine: Mine) -> List<Standing> { mine.lots.map(lot => lot.standing) }
 
 test "a small drop lets water into the last one's tunnel, and a stranded pearl rises" {
-  var mine = dizzy_button()
-  mine.work(shot(330, -70, 40, 5000))
+  var mine = dizzy_button([shot(330, -70, 40, 5000)])
   expect standings(mine) == [Standing.buried, :buried, :buried]
   expect mine.played(shot(190, 20, 0, 1000)).drop.dissolved
     == Tally { chalk: 169, clay: 213, iron: 81 }
@@ -25,8 +18,7 @@ test "a small drop lets water into the last one's tunnel, and a stranded pearl r
 }
 
 test "a drop through the places where all three lay hits only the one that's still there" {
-  var mine = dizzy_button()
-  mine.work(shot(240, -80, 80, 5000))
+  var mine = dizzy_button([shot(240, -80, 80, 5000)])
   later = shot(20, 30, 70, 5000)
   trail = mine.played(later).trail
   expect mine.lots.all(lot => trail.any(mark => {
@@ -45,13 +37,11 @@ test "every uncharted planet's treasures have a price" (number: PlanetNumber) {
   expect Mine(atlas.level(max(number, 9))).has_treasure()
 }
 
-pub type Steps = Int where 2 <= it <= 24
-
 test "a mine that's saved and read back between drops digs as one that isn't" (
   throws: [(Throw, Steps); 3],
 ) {
   set_time_limit(120s)
-  var mine = dizzy_button(), saved = json.encode(mine)
+  var mine = dizzy_button([]), saved = json.encode(mine)
   for (throw, steps) in throws {
     next = Shot { throw, size: 500 * steps }
     var reloaded = json.decode<Mine>(saved)

@@ -1,7 +1,6 @@
 import test_tabs { TestColor, css, wait }
 import ../probes { color_at, ledger, open_game, remarks, set_dials, status, throw_and_skip }
-import ../rules/dig { Dig }
-import ../rules/flight { Throw }
+import ../samples { first_dig }
 import ../worlds/charted
 
 with test_tabs
@@ -15,8 +14,7 @@ test "before a throw, the notebook lists the treasures, the drop and the prices"
 
 test "after a throw, the ledger has the cells that are missing from the ground" {
   planet = charted.recipes[0].level().planet
-  var dig = Dig(planet, Throw { stand: 0, angle: 45, strength: 50 })
-  dig.finish()
+  dig = first_dig()
   missing = rocks.map(rock => planet.ground.count(rock) - dig.ground.count(rock))
   wasted = 7500 - missing[0] - 2 * missing[1] - 5 * missing[2]
 

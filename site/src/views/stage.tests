@@ -4,20 +4,15 @@ import ../paint/perches
 import ../probes {
   color_at, is_ruby_red, ledger, open_game, pixel_of, remarks, set_dials, tag_of, throw_and_skip,
 }
-import ../rules/dig { Dig, Mark }
+import ../rules/dig { Mark }
 import ../rules/flight { Throw, Vector, bearing, center_of, nearest_spot }
 import ../rules/grid { Disc }
 import ../rules/treasure { Kind }
+import ../samples { finished, first_dig }
 import ../worlds/atlas
 import ../worlds/charted
 
 with test_tabs
-
-fn first_dig() -> Dig {
-  var dig = Dig(charted.recipes[0].level().planet, Throw { stand: 0, angle: 45, strength: 50 })
-  dig.finish()
-  dig
-}
 
 // A thin line can pass between the centers of cells, so this looks at the neighbors too.
 fn is_marked(tab: BrowserTab, mark: Mark) -> Bool {
@@ -128,8 +123,7 @@ test "every recovered treasure and its number is seen in the sky, whether watche
     ("/?expedition=357", 357, Throw { stand: 145, angle: -58, strength: 67 }),
   )
   planet = atlas.level(number).planet
-  var dig = Dig(planet, throw)
-  dig.finish()
+  dig = finished(planet, throw)
   tab = open_game(address: address)
   set_dials(tab, throw)
   tab.type("Size", "{planet.units}")

@@ -1,6 +1,6 @@
 import test_tabs { BrowserTab, css, wait }
 import ../probes { buy_and_skip, figures, open_game, purse, remarks, set_shot, status }
-import ../trade/mine { shot }
+import ../samples { costly_shot, ruinous_shot, shot }
 
 with test_tabs
 
@@ -53,8 +53,8 @@ test "five winning drops end at 695, which stays the best after a worse expediti
 test "a dig that ends with an empty purse ends the expedition, but not before it has been watched" {
   set_time_limit(120s)
   tab = open_game(address: "/?expedition=9")
-  buy_and_skip(tab, shot(100, 50, 70, 12_000))
-  set_shot(tab, shot(240, -80, 80, 8000))
+  buy_and_skip(tab, costly_shot)
+  set_shot(tab, ruinous_shot)
   tab.click("Throw the drop")
   expect rows(tab).is_empty() and remarks(tab)[2] == "Buried"
   tab.press("space")

@@ -1,8 +1,8 @@
 import crc
-import ../rules/dig { Dig }
 import ../rules/grid { Spot }
 import ../rules/ground { Ground, extent }
 import ../rules/shots { DropSize }
+import ../samples { finished }
 import ../state/link
 
 test "every planet has treasures in sealed caves, and a throw that recovers them all" (
@@ -44,8 +44,7 @@ fn fingerprint(ground: Ground) -> u32 {
 // its ground, and the tunnels that the hinted throw digs.
 fn portrait(number: PlanetNumber) -> Text {
   Level { recipe, planet } = level(number)
-  var dig = Dig(planet, recipe.solution)
-  dig.finish()
+  dig = finished(planet, recipe.solution)
   treasures = planet.treasures.map(it => "{it.kind.name} {it.home.x},{it.home.y}").join(" ")
   sums = [crc.crc32(0, treasures), fingerprint(planet.ground), fingerprint(dig.ground)]
   "{recipe.name} {planet.units} {link.write_throw(recipe.solution)} {sums.map(sum => sum.hex(8)).join(" ")}"
