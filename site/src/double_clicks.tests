@@ -1,9 +1,12 @@
 // Page tests of double clicks, above all on a button that the first click takes away.
 import test_tabs { BrowserTab, css, role, wait }
+import vectors { vec2 }
 import ./probes {
-  buy_and_skip, dials, everything, ledger, open_game, purse, set_shot, status, throw_and_skip,
+  dials, empty_the_purse, everything, ledger, open_game, open_phone, point_in, press_at, purse,
+  set_shot, status, throw_and_skip, throw_and_skip_by_space,
 }
-import ./samples { costly_shot, ruinous_shot, shot }
+import ./rules/flight { Vector }
+import ./samples { shot }
 
 with test_tabs
 
@@ -30,8 +33,7 @@ test "Space throws at the next planet after a double click on Next planet" {
 test "Space throws after a double click on Play it afresh, and leaves the size" {
   set_time_limit(120s)
   tab = open_game(address: "/?expedition=9")
-  buy_and_skip(tab, costly_shot)
-  buy_and_skip(tab, ruinous_shot)
+  empty_the_purse(tab)
   wait(1s)
   tab.double_click("Play it afresh")
   tab.press("space")
@@ -60,13 +62,10 @@ fn bring_up(tab: BrowserTab, button: Fleeting) {
   tab.visit(if is_free_play { "/?planet=1&throw=3_45_50" } else { "/?expedition=9" })
   match button {
     :stop => tab.press("space")
-    :next_planet => for _ in 0..2 { tab.press("space") }
+    :next_planet => throw_and_skip_by_space(tab)
     :stay | :leave => tab.click("Fly on")
     :keep | :abandon => tab.visit("/?expedition=10")
-    :afresh | :new_expedition => {
-      buy_and_skip(tab, costly_shot)
-      buy_and_skip(tab, ruinous_shot)
-    }
+    :afresh | :new_expedition => empty_the_purse(tab)
     :close_help => tab.click("How to play")
     :dismiss => tab.click("Copy a link to this throw")
   }
@@ -89,50 +88,23 @@ test "Space throws after a double click on any button that goes away, wherever o
   }
 }
 
-// A point in the window.
-data Spot { x: F64, y: F64 }
-
-fn spot_on(tab: BrowserTab, target: Str, share_across: F64 = 0.5) -> Spot {
-  box = tab.bounding_box(target)
-  Spot { x: box.x + share_across * box.width, y: box.y + box.height / 2.0 }
-}
-
-// Clicks or taps whatever is there.
-fn press_at(tab: BrowserTab, spot: Spot, is_by_finger: Bool) {
-  front = css(if tab.count(css("dialog")) > 0 { "dialog" } else { "html" })
-  corner = tab.bounding_box(front)
-  if is_by_finger {
-    tab.finger_down(front, spot.x - corner.x, spot.y - corner.y)
-    tab.finger_up()
-  } else {
-    tab.point_at(front, spot.x - corner.x, spot.y - corner.y)
-    tab.pointer_down()
-    tab.pointer_up()
-  }
-}
-
-fn open_screen(address: Str, is_phone: Bool) -> BrowserTab {
-  tab = open_game(address: address, has_touch_screen: is_phone)
-  if is_phone { tab.resize(412, 839) }
-  tab
-}
-
 // Returns where the button was.
-fn press_twice(tab: BrowserTab, button: Str, is_by_finger: Bool) -> Spot {
-  spot = spot_on(tab, button)
+fn press_twice(tab: BrowserTab, button: Str, is_by_finger: Bool) -> Vector {
+  point = point_in(tab.bounding_box(button))
   if is_by_finger {
-    for _ in 0..2 { press_at(tab, spot, is_by_finger) }
+    for _ in 0..2 { press_at(tab, point, is_by_finger: is_by_finger) }
   } else {
     tab.double_click(button)
   }
 
-  spot
+  point
 }
 
 test "a double click or tap on the answer to a question doesn't aim, but a later press does" {
   set_time_limit(120s)
   is_by_finger = each(false, true)
-  tab = open_screen("/?expedition=9", is_by_finger)
+  tab = open_game(address: "/?expedition=9", has_touch_screen: is_by_finger)
+  if is_by_finger { tab.resize(412, 839) }
   set_shot(tab, shot(240, -80, 80, 5000))
   for answer in ["Stay", "Keep it"] {
     if answer == "Stay" { tab.click("Fly on") } else { tab.visit("/?expedition=10") }
@@ -143,17 +115,18 @@ test "a double click or tap on the answer to a question doesn't aim, but a later
   }
 
   tab.click("Fly on")
-  spot = press_twice(tab, "Leave it", is_by_finger)
+  point = press_twice(tab, "Leave it", is_by_finger)
   expect tab.is_visible("Forgotten Thimble") and dials(tab) == ["0°", "45°", "50%", "5,000"]
   wait(1s)
-  press_at(tab, spot, is_by_finger)
+  press_at(tab, point, is_by_finger: is_by_finger)
   expect dials(tab) != ["0°", "45°", "50%", "5,000"]
 }
 
 test "a button that stays counts both clicks, or both taps" {
   set_time_limit(120s)
   is_by_finger = each(false, true)
-  tab = open_screen("/?planet=2&throw=10_20_30", is_by_finger)
+  tab = open_game(address: "/?planet=2&throw=10_20_30", has_touch_screen: is_by_finger)
+  if is_by_finger { tab.resize(412, 839) }
   _ = press_twice(tab, "Increase strength", is_by_finger)
   expect dials(tab) == ["10°", "20°", "32%", "9,000"]
   _ = press_twice(tab, "Hint", is_by_finger)
@@ -165,15 +138,15 @@ test "for half a second after any button goes away, a press where it was changes
   (button, is_by_finger) = (each(Fleeting.all), each(false, true))
   tab = open_game(has_touch_screen: is_by_finger)
   bring_up(tab, button)
-  spot = spot_on(tab, button.label)
-  press_at(tab, spot, is_by_finger)
+  point = point_in(tab.bounding_box(button.label))
+  press_at(tab, point, is_by_finger: is_by_finger)
   expect not tab.is_visible(button.label)
   after_one = everything(tab)
 
   // A hand is never quite still.
   for (pause, right, down) in [(0ms, 0.0, 0.0), (240ms, 9.0, -9.0), (240ms, -9.0, 9.0)] {
     wait(pause)
-    press_at(tab, Spot { x: spot.x + right, y: spot.y + down }, is_by_finger)
+    press_at(tab, point + vec2(right, down), is_by_finger: is_by_finger)
     expect everything(tab) == after_one
   }
 
@@ -187,11 +160,11 @@ test "a press acts as usual once that half second is over, and at once if it's s
   tab = open_game(address: "/?expedition=9", has_touch_screen: is_by_finger)
   for (pause, right) in [(510ms, 0.0), (0ms, -60.0)] {
     tab.click("Fly on")
-    spot = spot_on(tab, "Stay")
+    point = point_in(tab.bounding_box("Stay"))
     before = dials(tab)
-    press_at(tab, spot, is_by_finger)
+    press_at(tab, point, is_by_finger: is_by_finger)
     wait(pause)
-    press_at(tab, Spot { ..spot, x: spot.x + right }, is_by_finger)
+    press_at(tab, point + vec2(right, 0.0), is_by_finger: is_by_finger)
     expect dials(tab) != before
   }
 }
@@ -200,21 +173,22 @@ test "a double click or tap outside the help closes it, and doesn't aim or move 
   set_time_limit(120s)
   is_by_finger = each(false, true)
   tab = open_game(has_touch_screen: is_by_finger)
-  for spot in [spot_on(tab, css(".stage"), 0.1), spot_on(tab, "Strength", 0.9)] {
+  for (target, share) in [(css(".stage"), 0.1), ("Strength", 0.9)] {
+    point = point_in(tab.bounding_box(target), share_across: share)
     tab.click("How to play")
-    for _ in 0..2 { press_at(tab, spot, is_by_finger) }
+    for _ in 0..2 { press_at(tab, point, is_by_finger: is_by_finger) }
     expect not tab.is_visible("Close") and dials(tab) == ["0°", "45°", "50%", "7,500"]
     expect tab.value("Strength") == "50"
   }
 }
 
 test "a slow double tap on Aim again doesn't buy a drop" {
-  tab = open_screen("/?expedition=9", true)
-  for _ in 0..2 { tab.press("space") }
-  spot = spot_on(tab, "Aim again")
-  press_at(tab, spot, true)
+  tab = open_phone("/?expedition=9", width: 412, height: 839)
+  throw_and_skip_by_space(tab)
+  point = point_in(tab.bounding_box("Aim again"))
+  press_at(tab, point, is_by_finger: true)
   wait(450ms)
-  press_at(tab, spot, true)
+  press_at(tab, point, is_by_finger: true)
   expect tab.is_visible("Throw the drop")
 }
 
@@ -236,8 +210,7 @@ test "the summary's buttons wait half a second after a dig, but not after a relo
   button = each("Play it afresh", "New expedition")
   is_reloaded = each(false, true)
   tab = open_game(address: "/?expedition=9")
-  buy_and_skip(tab, costly_shot)
-  buy_and_skip(tab, ruinous_shot)
+  empty_the_purse(tab)
   for pause in [0ms, 240ms] {
     wait(pause)
     tab.press_in(button, "enter")

@@ -2,8 +2,8 @@
 // an ammonite and two pearls.
 import test_tabs { BrowserTab, becomes_true, css, role, wait }
 import ./probes {
-  buy_and_skip, dials, expect_picture_of, figures, ledger, open_game, purse, remarks, set_shot,
-  status, tag_of,
+  buy_and_skip, dials, expect_picture_of, figures, ledger, open_game, open_phone, purse, remarks,
+  set_shot, status, tag_of, throw_and_skip_by_space,
 }
 import ./samples { costly_shot, dizzy_button, shot }
 import ./worlds/atlas
@@ -148,7 +148,7 @@ test "Fly on asks first if treasure remains, and a double click leaves only one 
   expect figures(tab)[0] == "Planet 1 of 5"
 
   set_shot(tab, shot(103, -60, 50, 9500))
-  for _ in 0..2 { tab.press("space") }
+  throw_and_skip_by_space(tab)
   tab.double_click("Fly on")
   expect figures(tab)[0] == "Planet 2 of 5" and not tab.is_visible(role(:dialog))
 }
@@ -156,8 +156,7 @@ test "Fly on asks first if treasure remains, and a double click leaves only one 
 test "on a phone, the figures and both buttons are on the first screen, and the treasures come next" {
   set_time_limit(120s)
   (width, height) = each((390, 800), (320, 700), (667, 375))
-  tab = open_game(address: "/?expedition=9", has_touch_screen: true)
-  tab.resize(width, height)
+  tab = open_phone("/?expedition=9", width: width, height: height)
   expect not tab.overflows_horizontally(css("html, .purse"))
   for box in tab.bounding_boxes(css(".set-out, .purse dd, .buttons button")) {
     expect box.y + box.height <= F64(height)

@@ -1,14 +1,12 @@
 // Page tests of the address, the browser's history, and the throw that each planet was left with.
 import test_tabs { BrowserTab, css, wait }
 import ./probes {
-  dials, expect_picture_of, open_game, pixel_of, remarks, set_dials, status, throw_and_skip,
+  expect_picture_of, open_game, pixel_of, remarks, set_dials, showing, status, throw_and_skip,
 }
 import ./rules/flight { Throw }
 import ./worlds/atlas
 
 with test_tabs
-
-fn showing(tab: BrowserTab) -> Text { (tab.texts(css(".notebook h2")) + dials(tab)).join(" ") }
 
 test "the address follows the dials, so a reload keeps the throw" {
   set_time_limit(120s)
@@ -178,7 +176,7 @@ test "Next planet goes from the last planet to the first, and from the charted t
 test "a throw that's in an expedition's address waits in free play" {
   set_time_limit(120s)
   tab = open_game(address: "/?expedition=9&planet=2&throw=10_20_30")
-  expect showing(tab) == "Dizzy Button 0° 45° 50% 5,000"
+  expect showing(tab) == "Dizzy Button 0° 45° 50% 5,000, Planet 1 of 5, 200 coins, 50 coins"
   tab.click("Dumpling, best 0 of 3")
   expect showing(tab) == "Dumpling 10° 20° 30% 9,000"
 }

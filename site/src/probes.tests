@@ -1,11 +1,13 @@
-// Helpers for page tests, which read the picture back cell by cell.
-import test_tabs { BrowserTab, TestColor, css, open_blank_tab, wait }
+// Helpers for page tests: opening the game, playing it, and reading back its words and its picture.
+import test_tabs { BoundingBox, BrowserTab, TestColor, css, open_blank_tab, wait }
+import vectors { vec2 }
 import ./paint/pen { half_view }
-import ./rules/flight { Throw }
+import ./rules/flight { Throw, Vector }
 import ./rules/grid { Disc, Spot }
 import ./rules/ground { Ground }
 import ./rules/shots { Shot }
 import ./rules/treasure { Treasure }
+import ./samples { costly_shot, ruinous_shot }
 
 // Painting is most of a test's time, so the tab gets few frames.
 pub fn open_game(address: Str = "/", has_touch_screen: Bool = false) -> BrowserTab {
@@ -16,6 +18,40 @@ pub fn open_game(address: Str = "/", has_touch_screen: Bool = false) -> BrowserT
   tab.visit(address)
   wait(500ms)
   tab
+}
+
+pub fn open_phone(address: Str, width: Int = 390, height: Int = 664) -> BrowserTab {
+  tab = open_game(address: address, has_touch_screen: true)
+  tab.resize(width, height)
+  tab
+}
+
+// A point in the window, halfway down a box.
+pub fn point_in(box: BoundingBox, share_across: F64 = 0.5) -> Vector {
+  vec2(box.x + share_across * box.width, box.y + box.height / 2.0)
+}
+
+// Clicks or taps whatever is at a point in the window.
+pub fn press_at(tab: BrowserTab, point: Vector, is_by_finger: Bool = false) {
+  front = css(if tab.count(css("dialog")) > 0 { "dialog" } else { "html" })
+  corner = tab.bounding_box(front)
+  if is_by_finger {
+    tab.finger_down(front, point.x - corner.x, point.y - corner.y)
+    tab.finger_up()
+  } else {
+    tab.point_at(front, point.x - corner.x, point.y - corner.y)
+    tab.pointer_down()
+    tab.pointer_up()
+  }
+}
+
+pub fn tab_to(tab: BrowserTab, target: Str) {
+  for _ in 0..60 {
+    tab.press("tab")
+    if tab.is_focused(target) { return }
+  }
+
+  panic("Tab never reached it")
 }
 
 // Where a point of the planet is, in pixels from the stage's corner.
@@ -89,6 +125,10 @@ pub fn throw_and_skip(tab: BrowserTab) {
   tab.click("Skip to the end")
 }
 
+pub fn throw_and_skip_by_space(tab: BrowserTab) {
+  for _ in 0..2 { tab.press("space") }
+}
+
 // The number on the tag beside a treasure's home, if there's one. Only a 2 has a stroke at the
 // upper right, so this tells just that from a 1.
 pub fn tag_of(tab: BrowserTab, treasure: Treasure) -> Int? {
@@ -109,6 +149,12 @@ pub fn ledger(tab: BrowserTab) -> List<Text> { tab.texts(css(".ledger p > *, .le
 pub fn figures(tab: BrowserTab) -> List<Text> { tab.texts(css(".purse dd")) }
 pub fn purse(tab: BrowserTab) -> Text { figures(tab)[1] }
 
+// The planet's name and the dials, and on an expedition its figures.
+pub fn showing(tab: BrowserTab) -> Text {
+  planet_and_dials = (tab.texts(css(".notebook h2")) + dials(tab)).join(" ")
+  ([planet_and_dials] + figures(tab)).join(", ")
+}
+
 pub fn set_shot(tab: BrowserTab, shot: Shot) {
   set_dials(tab, shot.throw)
   tab.type("Size", "{shot.size}")
@@ -117,6 +163,11 @@ pub fn set_shot(tab: BrowserTab, shot: Shot) {
 pub fn buy_and_skip(tab: BrowserTab, shot: Shot) {
   set_shot(tab, shot)
   throw_and_skip(tab)
+}
+
+// Takes expedition 9 from its start to its summary.
+pub fn empty_the_purse(tab: BrowserTab) {
+  for shot in [costly_shot, ruinous_shot] { buy_and_skip(tab, shot) }
 }
 
 // All that's said of the game, where the sliders are, and all that a reload would bring back.

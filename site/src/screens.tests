@@ -1,8 +1,7 @@
 // Page tests of what shows without scrolling when a planet opens.
 import random
 import test_tabs { BoundingBox, BrowserTab, css, wait }
-import ./probes { buy_and_skip, open_game }
-import ./samples { costly_shot, ruinous_shot }
+import ./probes { empty_the_purse, open_game, throw_and_skip_by_space }
 
 with test_tabs
 
@@ -97,11 +96,8 @@ test "they show however a planet is opened, even if the page had been scrolled" 
   tab = open_game(address: if is_free_play { "/?throw=3_45_50" } else { "/?expedition=9" })
   tab.resize(375, 553)
   match opening {
-    :next_planet | :back => for _ in 0..2 { tab.press("space") }
-    :afresh => {
-      buy_and_skip(tab, costly_shot)
-      buy_and_skip(tab, ruinous_shot)
-    }
+    :next_planet | :back => throw_and_skip_by_space(tab)
+    :afresh => empty_the_purse(tab)
     :fly_on | :reload => {}
   }
 

@@ -1,8 +1,8 @@
 // Page tests of the Size dial in free play.
 import test_tabs { BrowserTab, css, wait }
 import ./probes {
-  buy_and_skip, color_at, dials, expect_picture_of, ledger, open_game, purse, remarks, status,
-  throw_and_skip,
+  buy_and_skip, color_at, dials, expect_picture_of, ledger, open_game, open_phone, purse, remarks,
+  showing, status, throw_and_skip,
 }
 import ./samples { costly_shot, dizzy_button, shot }
 import ./worlds/atlas
@@ -10,7 +10,6 @@ import ./worlds/atlas
 with test_tabs
 
 fn size(tab: BrowserTab) -> Text { dials(tab)[3] }
-fn showing(tab: BrowserTab) -> Text { (tab.texts(css("h2")) + [size(tab)]).join(" ") }
 
 test "a planet starts at its own size, with no purse or price, and the dial stops at its limits" {
   set_time_limit(120s)
@@ -87,7 +86,7 @@ test "a size never passes between free play and an expedition, which is left as 
   expect purse(tab) == "80 coins" and size(tab) == "8,000"
   expect_picture_of(tab, mine.ground)
   tab.back()
-  expect showing(tab) == "Pebble 12,000"
+  expect showing(tab) == "Pebble 0° 45° 50% 12,000"
 }
 
 test "the address and the link end with a size that isn't the planet's own, and add no step" {
@@ -104,7 +103,7 @@ test "the address and the link end with a size that isn't the planet's own, and 
   }
 
   tab.back()
-  expect showing(tab) == "Dumpling 9,000"
+  expect showing(tab) == "Dumpling 0° 45° 50% 9,000"
 }
 
 test "a link's size is dug, and its haul counts toward the best" {
@@ -126,19 +125,20 @@ test "each planet keeps its size for Back, Forward and a reload, and until then 
   tab = open_game()
   tab.type("Size", "3000")
   tab.click("Dumpling, best 0 of 3")
-  expect showing(tab) == "Dumpling 9,000"
+  expect showing(tab) == "Dumpling 0° 45° 50% 9,000"
   tab.type("Size", "2000")
   wait(1s)
   tab.back()
-  expect showing(tab) == "Pebble 3,000"
+  expect showing(tab) == "Pebble 0° 45° 50% 3,000"
   tab.forward()
-  expect showing(tab) == "Dumpling 2,000"
+  expect showing(tab) == "Dumpling 0° 45° 50% 2,000"
 
   is_reloaded = each(false, true)
   if is_reloaded { tab.reload() }
-  expect showing(tab) == "Dumpling 2,000"
+  expect showing(tab) == "Dumpling 0° 45° 50% 2,000"
   tab.click("Pebble, best 0 of 2")
-  expect showing(tab) == if is_reloaded { "Pebble 7,500" } else { "Pebble 3,000" }
+  expect showing(tab)
+    == if is_reloaded { "Pebble 0° 45° 50% 7,500" } else { "Pebble 0° 45° 50% 3,000" }
 }
 
 test "a size that can't be read is the planet's own, and one that can outlasts a broken throw" {
@@ -147,7 +147,7 @@ test "a size that can't be read is the planet's own, and one that can outlasts a
   expect dials(tab) == ["0°", "45°", "50%", "2,000"]
   for text in ["500", "12500", "3250", "-3000", "x", "", "9000"] {
     tab.visit("/?planet=2&throw=10_20_30&size={text}")
-    expect showing(tab) == "Dumpling 9,000" and dials(tab)[..3] == ["10°", "20°", "30%"]
+    expect showing(tab) == "Dumpling 10° 20° 30% 9,000"
     tab.click("Copy a link to this throw")
     expect (tab.copied() else "").ends_with("/?planet=2&throw=10_20_30")
   }
@@ -178,14 +178,14 @@ test "at an expedition's own planet, each kind of play keeps its size" {
   tab.visit("/?planet=9&throw=0_45_50&size=11000")
   tab.press("q")
   tab.click("Expedition")
-  expect showing(tab) == "Dizzy Button 2,000"
+  expect showing(tab) == "Dizzy Button 0° 45° 50% 2,000, Planet 1 of 5, 200 coins, 20 coins"
   tab.press("e")
   wait(1s)
   expect tab.address() == "/?expedition=9"
   tab.back()
-  expect showing(tab) == "Dizzy Button 10,500"
+  expect showing(tab) == "Dizzy Button 0° 45° 50% 10,500"
   tab.forward()
-  expect showing(tab) == "Dizzy Button 2,500"
+  expect showing(tab) == "Dizzy Button 0° 45° 50% 2,500, Planet 1 of 5, 200 coins, 25 coins"
 }
 
 test "hints name the size that they're for, and the third puts it back if the throw wouldn't win" {
@@ -218,8 +218,7 @@ test "three hints leave a size at which their throw wins too" {
 
 test "on a narrow phone, the longest hint doesn't move the button that throws" {
   set_time_limit(120s)
-  tab = open_game(address: "/?planet=6&size=12000", has_touch_screen: true)
-  tab.resize(320, 568)
+  tab = open_phone("/?planet=6&size=12000", width: 320, height: 568)
   before = tab.bounding_box("Throw the drop").y
   for _ in 0..3 { tab.press("h") }
   expect status(tab).ends_with("position 255°, angle -60°, strength 62%, size 11,000.")

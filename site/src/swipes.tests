@@ -1,17 +1,15 @@
 // Page tests of a finger on a slider, which may be there to set it or just to scroll the page.
 import random
 import test_tabs { BrowserTab, css, wait }
-import ./probes { dials, everything, figures, open_game, purse, remarks, set_shot, throw_and_skip }
+import vectors { vec2 }
+import ./probes {
+  dials, everything, figures, open_phone, point_in, press_at, purse, remarks, set_shot,
+  throw_and_skip,
+}
 import ./rules/flight { bearing }
 import ./samples { shot }
 
 with test_tabs
-
-fn open_phone(address: Str) -> BrowserTab {
-  tab = open_game(address: address, has_touch_screen: true)
-  tab.resize(390, 664)
-  tab
-}
 
 // Puts a finger this share of the way along a slider, and moves it to each offset from there.
 fn touch(tab: BrowserTab, slider: Str, share: F64, path: [(F64, F64)]) {
@@ -112,9 +110,7 @@ test "a tap or a drag along any slider sets it as a mouse does, even straight af
       // The slider takes keys again too. This also moves its thumb out from under the mouse.
       tab.press_in(slider, "home")
       expect dials(tab) != by_finger and scrolled(tab) == 0.0
-      tab.point_at(slider, share * box.width + length, box.height / 2.0)
-      tab.pointer_down()
-      tab.pointer_up()
+      press_at(tab, point_in(box, share_across: share) + vec2(length, 0.0))
       expect dials(tab) == by_finger
     }
   }

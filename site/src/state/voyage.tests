@@ -1,16 +1,14 @@
 // Page tests of the one expedition that's kept: its button, its address, and the tabs that share
 // it.
-import test_tabs { BrowserTab, css, role, wait }
+import test_tabs { BrowserTab, role, wait }
 import ../probes {
-  buy_and_skip, dials, expect_picture_of, figures, open_game, purse, remarks, set_shot,
-  throw_and_skip,
+  buy_and_skip, dials, empty_the_purse, expect_picture_of, figures, open_game, purse, remarks,
+  set_shot, showing, throw_and_skip,
 }
 import ../samples { costly_shot, dizzy_button, ruinous_shot, shot }
 import ../worlds/atlas
 
 with test_tabs
-
-fn showing(tab: BrowserTab) -> Text { (tab.texts(css(".notebook h2")) + figures(tab)).join(", ") }
 
 // Expedition 9, after a drop that strands a pearl.
 fn under_way() -> BrowserTab {
@@ -19,8 +17,8 @@ fn under_way() -> BrowserTab {
   tab
 }
 
-const kept_one = "Dizzy Button, Planet 1 of 5, 150 coins, 50 coins"
-const fresh_one = "Forgotten Thimble, Planet 1 of 5, 200 coins, 50 coins"
+const kept_one = "Dizzy Button 330° -70° 40% 5,000, Planet 1 of 5, 150 coins, 50 coins"
+const fresh_one = "Forgotten Thimble 0° 45° 50% 5,000, Planet 1 of 5, 200 coins, 50 coins"
 
 test "the button begins an expedition in one step, and nothing that's done there adds another" {
   set_time_limit(120s)
@@ -42,7 +40,7 @@ test "the button begins an expedition in one step, and nothing that's done there
   expect tab.address() == address and figures(tab)[0] == "Planet 2 of 5"
 
   tab.back()
-  expect showing(tab) == "Dumpling" and dials(tab) == ["10°", "20°", "32%", "9,000"]
+  expect showing(tab) == "Dumpling 10° 20° 32% 9,000"
   if each(true, false) { tab.forward() } else { tab.click("Expedition") }
   expect showing(tab) == second_planet and tab.address() == address
   tab.click("Dumpling, best 0 of 3")
@@ -74,15 +72,14 @@ test "so does Back, to an expedition that has since been given up" {
   wait(1s)
   expect tab.has_text(role(:dialog), "Abandon expedition 10?")
   tab.forward()
-  expect showing(tab) == "Pebble" and not tab.is_visible(role(:dialog))
+  expect showing(tab) == "Pebble 0° 45° 50% 7,500" and not tab.is_visible(role(:dialog))
   expect showing(other) == fresh_one
 }
 
 test "a finished expedition gives its summary to its own link, and gives way to another unasked" {
   set_time_limit(120s)
   tab = open_game(address: "/?expedition=9")
-  buy_and_skip(tab, costly_shot)
-  buy_and_skip(tab, ruinous_shot)
+  empty_the_purse(tab)
   tab.click("Pebble, best 0 of 2")
   tab.back()
   expect tab.is_visible("Play it afresh")
@@ -99,7 +96,7 @@ test "an unreadable number gives free play, and free play leaves the expedition 
   expect saved is not none and tab.stored(:local, "progress") is none
   for number in ["8", "99996", "x"] {
     tab.visit("/?expedition={number}")
-    expect showing(tab) == "Pebble" and tab.is_visible("Hint")
+    expect showing(tab) == "Pebble 0° 45° 50% 7,500" and tab.is_visible("Hint")
   }
 
   // This is the expedition's own planet, and it's untouched.
@@ -163,7 +160,7 @@ test "a logbook that's erased gives free play, and one that's damaged is begun a
   set_time_limit(120s)
   tab = under_way()
   tab.store(:local, "expedition", none)
-  expect showing(tab) == "Pebble" and tab.address() == "/?planet=1&throw=0_45_50"
+  expect showing(tab) == "Pebble 0° 45° 50% 7,500" and tab.address() == "/?planet=1&throw=0_45_50"
   tab.store(:local, "expedition", `{"expedition":7}`)
   tab.visit("/?expedition=10")
   expect showing(tab) == fresh_one
@@ -190,5 +187,5 @@ test "the button begins a new expedition after one that ended unseen" {
   expect figures(tab) == ["Planet 1 of 5", "200 coins", "50 coins"]
   expect not tab.is_visible(role(:dialog)) and not tab.is_visible("Play it afresh")
   tab.back()
-  expect showing(tab) == "Pebble"
+  expect showing(tab) == "Pebble 0° 45° 50% 7,500"
 }

@@ -1,5 +1,5 @@
-import test_tabs { BoundingBox, BrowserTab, becomes_true, css, wait }
-import ../probes { dials, open_game, status, throw_and_skip }
+import test_tabs { becomes_true, css, wait }
+import ../probes { dials, open_game, point_in, press_at, status, throw_and_skip }
 
 with test_tabs
 
@@ -53,13 +53,6 @@ test "each hint sets one more dial, and three make a perfect throw" {
   expect status(tab).starts_with("Drag on the planet")
 }
 
-fn click_at(tab: BrowserTab, box: BoundingBox, share_across: F64) {
-  row = tab.bounding_box(css(".buttons"))
-  tab.point_at(css(".buttons"), box.x + share_across * box.width - row.x, box.y + 20.0 - row.y)
-  tab.pointer_down()
-  tab.pointer_up()
-}
-
 test "a click on Stop that comes a moment late doesn't leave the planet" {
   set_time_limit(120s)
   (delay, planet) = each((250ms, "Pebble"), (1s, "Dumpling"))
@@ -68,7 +61,7 @@ test "a click on Stop that comes a moment late doesn't leave the planet" {
   stop_box = tab.bounding_box("Stop")
   expect becomes_true(30s, () => status(tab) == "You recovered 1 of 2 treasures.")
   wait(delay)
-  click_at(tab, stop_box, 0.5)
+  press_at(tab, point_in(stop_box))
   wait(1s)
   expect tab.texts(css("h2")) == [planet]
 }
@@ -87,7 +80,7 @@ test "no click where Stop was leaves the planet for half a second, after any dig
     tab.press("space")
     expect tab.is_visible("Aim again")
     wait(delay)
-    click_at(tab, stop_box, share_across)
+    press_at(tab, point_in(stop_box, share_across: share_across))
     wait(750ms)
     expect tab.texts(css("h2")) == planet
   }

@@ -1,5 +1,7 @@
 import test_tabs { BrowserTab, css, role, wait }
-import ../probes { dials, open_game, pixel_of, remarks, status }
+import ../probes {
+  dials, open_game, pixel_of, point_in, press_at, remarks, status, tab_to, throw_and_skip_by_space,
+}
 
 with test_tabs
 
@@ -82,15 +84,6 @@ test "Space throws after a click on a dial's button, and doesn't turn the dial a
     and tab.texts(css("#go")) == ["Skip to the end"]
 }
 
-fn tab_to(tab: BrowserTab, target: Str) {
-  for _ in 0..60 {
-    tab.press("tab")
-    if tab.is_focused(target) { return }
-  }
-
-  panic("Tab never reached it")
-}
-
 test "Hint keeps Space if it was reached by Tab" {
   tab = open_game()
   tab_to(tab, "Hint")
@@ -124,16 +117,7 @@ test "Space goes on with the game after a click or a tap on any button, at any s
     // This button would keep Space, if the click left the focus where it was.
     tab.focus(css(".tools button:first-child"))
     box = tab.bounding_boxes(css("button"))[index]
-    (x, y) = (box.x + box.width / 2.0, box.y + box.height / 2.0)
-    if is_by_finger {
-      tab.finger_down(css(".game"), x, y)
-      tab.finger_up()
-    } else {
-      tab.point_at(css(".game"), x, y)
-      tab.pointer_down()
-      tab.pointer_up()
-    }
-
+    press_at(tab, point_in(box), is_by_finger: is_by_finger)
     if tab.is_visible(role(:dialog)) {
       if is_by_finger { tab.tap("Close") } else { tab.click("Close") }
     }
@@ -203,7 +187,7 @@ test "by keys alone, Stop and Next planet pass the focus on, and Next planet wai
   tab.press("enter")
   expect tab.is_focused("Throw the drop") and remarks(tab)[1] != "Recovered"
 
-  for _ in 0..2 { tab.press("space") }
+  throw_and_skip_by_space(tab)
   tab_to(tab, "Next planet")
   wait(400ms)
   tab.press("enter")
