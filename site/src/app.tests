@@ -1,4 +1,4 @@
-import test_tabs { TestColor, css, wait }
+import test_tabs { TestColor, wait }
 import ./probes { color_at, expect_picture_of, is_ruby_red, looks_like, open_game, throw_and_skip }
 import ./rules/flight { Throw, bearing, nearest_spot }
 import ./samples { first_dig }
@@ -52,28 +52,6 @@ test "the sound stays off after a reload" {
   tab.click("Turn the sound off")
   tab.reload()
   expect tab.is_visible("Turn the sound on")
-}
-
-test "on a phone, the planet and the button that throws are both on the first screen" {
-  tab = open_game()
-  (width, height) = each((390, 800), (320, 700))
-  tab.resize(width, height)
-  button = tab.bounding_box("Throw the drop")
-  expect not tab.overflows_horizontally(css("html"))
-  expect tab.bounding_box(css(".stage")).width == F64(width)
-    and button.y + button.height <= F64(height)
-}
-
-// A touch screen has taller buttons, and a browser's own bars take some of the height.
-test "on a short phone, or one on its side, all four dials and that button are there too" {
-  set_time_limit(120s)
-  tab = open_game(address: "/?planet=8", has_touch_screen: true)
-  for (width, height) in [(390, 664), (360, 640), (375, 553), (320, 568), (667, 320), (932, 430)] {
-    tab.resize(width, height)
-    expect not tab.overflows_horizontally(css("html, .dial, .reading"))
-    expect tab.bounding_box(css(".stage")).width >= 200.0
-    for box in tab.bounding_boxes(css(".dial, #go")) { expect box.y + box.height <= F64(height) }
-  }
 }
 
 test "random clicks and keys never break the page" {

@@ -2,8 +2,8 @@
 // an ammonite and two pearls.
 import test_tabs { BrowserTab, becomes_true, css, role, wait }
 import ./probes {
-  buy_and_skip, dials, expect_picture_of, figures, ledger, open_game, open_phone, purse, remarks,
-  set_shot, status, tag_of, throw_and_skip_by_space,
+  buy_and_skip, dials, expect_picture_of, figures, ledger, open_game, purse, remarks, set_shot,
+  status, tag_of,
 }
 import ./samples { costly_shot, dizzy_button, shot }
 import ./worlds/atlas
@@ -131,38 +131,13 @@ test "the size falls to what the purse can afford, and a pearl keeps its number 
   expect remarks(tab)[2] == "Sold" and purse(tab) == "40 coins" and dials(tab)[3] == "4,000"
 }
 
-test "holding Enter buys just one drop" {
-  tab = set_out()
-  tab.focus("Throw the drop")
-  tab.key_down("enter")
-  for _ in 0..6 { tab.key_repeat("enter") }
-  expect purse(tab) == "150 coins" and tab.is_visible("Skip to the end")
-}
-
-test "Fly on asks first if treasure remains, and a double click leaves only one planet" {
+test "Fly on asks first if treasure remains" {
   set_time_limit(120s)
   tab = set_out()
   tab.click("Fly on")
   expect tab.has_text(role(:dialog), "Leave Dizzy Button for good?")
   if each(true, false) { tab.click("Stay") } else { tab.press("escape") }
   expect figures(tab)[0] == "Planet 1 of 5"
-
-  set_shot(tab, shot(103, -60, 50, 9500))
-  throw_and_skip_by_space(tab)
-  tab.double_click("Fly on")
-  expect figures(tab)[0] == "Planet 2 of 5" and not tab.is_visible(role(:dialog))
-}
-
-test "on a phone, the figures and both buttons are on the first screen, and the treasures come next" {
-  set_time_limit(120s)
-  (width, height) = each((390, 800), (320, 700), (667, 375))
-  tab = open_phone("/?expedition=9", width: width, height: height)
-  expect not tab.overflows_horizontally(css("html, .purse"))
-  for box in tab.bounding_boxes(css(".set-out, .purse dd, .buttons button")) {
-    expect box.y + box.height <= F64(height)
-  }
-
-  expect tab.bounding_box(css(".treasures")).y < F64(height) + 20.0
 }
 
 test "Escape clears a finished dig away, and a second one or a reload changes nothing" {

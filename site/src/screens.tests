@@ -1,7 +1,7 @@
 // Page tests of what shows without scrolling when a planet opens.
 import random
 import test_tabs { BoundingBox, BrowserTab, css, wait }
-import ./probes { empty_the_purse, open_game, throw_and_skip_by_space }
+import ./probes { empty_the_purse, open_game, open_phone, status, throw_and_skip_by_space }
 
 with test_tabs
 
@@ -85,6 +85,49 @@ test "so they do on any screen that's provided for, with the dials, and the rest
       expect (width, height, is_within(dial, width, height)) == (width, height, true)
     }
   }
+}
+
+test "on a phone, the planet and the button that throws are both on the first screen" {
+  tab = open_game()
+  (width, height) = each((390, 800), (320, 700))
+  tab.resize(width, height)
+  button = tab.bounding_box("Throw the drop")
+  expect not tab.overflows_horizontally(css("html"))
+  expect tab.bounding_box(css(".stage")).width == F64(width)
+    and button.y + button.height <= F64(height)
+}
+
+// A touch screen has taller buttons, and a browser's own bars take some of the height.
+test "on a short phone, or one on its side, all four dials and that button are there too" {
+  set_time_limit(120s)
+  tab = open_game(address: "/?planet=8", has_touch_screen: true)
+  for (width, height) in [(390, 664), (360, 640), (375, 553), (320, 568), (667, 320), (932, 430)] {
+    tab.resize(width, height)
+    expect not tab.overflows_horizontally(css("html, .dial, .reading"))
+    expect tab.bounding_box(css(".stage")).width >= 200.0
+    for box in tab.bounding_boxes(css(".dial, #go")) { expect box.y + box.height <= F64(height) }
+  }
+}
+
+test "on a phone, the figures and both buttons are on the first screen, and the treasures come next" {
+  set_time_limit(120s)
+  (width, height) = each((390, 800), (320, 700), (667, 375))
+  tab = open_phone("/?expedition=9", width: width, height: height)
+  expect not tab.overflows_horizontally(css("html, .purse"))
+  for box in tab.bounding_boxes(css(".set-out, .purse dd, .buttons button")) {
+    expect box.y + box.height <= F64(height)
+  }
+
+  expect tab.bounding_box(css(".treasures")).y < F64(height) + 20.0
+}
+
+test "on a narrow phone, the longest hint doesn't move the button that throws" {
+  set_time_limit(120s)
+  tab = open_phone("/?planet=6&size=12000", width: 320, height: 568)
+  before = tab.bounding_box("Throw the drop").y
+  for _ in 0..3 { tab.press("h") }
+  expect status(tab).ends_with("position 255°, angle -60°, strength 62%, size 11,000.")
+  expect tab.bounding_box("Throw the drop").y == before
 }
 
 type Opening = next_planet | fly_on | afresh | back | reload

@@ -1,8 +1,8 @@
 // Page tests of the Size dial in free play.
 import test_tabs { BrowserTab, css, wait }
 import ./probes {
-  buy_and_skip, color_at, dials, expect_picture_of, ledger, open_game, open_phone, purse, remarks,
-  showing, status, throw_and_skip,
+  buy_and_skip, color_at, dials, expect_picture_of, ledger, open_game, purse, remarks, showing,
+  status, throw_and_skip,
 }
 import ./samples { costly_shot, dizzy_button, shot }
 import ./worlds/atlas
@@ -214,13 +214,4 @@ test "three hints leave a size at which their throw wins too" {
   for _ in 0..3 { tab.press("h") }
   throw_and_skip(tab)
   expect size(tab) == "8,500" and remarks(tab) == ["Recovered", "Recovered"]
-}
-
-test "on a narrow phone, the longest hint doesn't move the button that throws" {
-  set_time_limit(120s)
-  tab = open_phone("/?planet=6&size=12000", width: 320, height: 568)
-  before = tab.bounding_box("Throw the drop").y
-  for _ in 0..3 { tab.press("h") }
-  expect status(tab).ends_with("position 255°, angle -60°, strength 62%, size 11,000.")
-  expect tab.bounding_box("Throw the drop").y == before
 }

@@ -53,6 +53,18 @@ test "a drag ends even if its release is never heard" {
   expect dials(tab) == ["0°", "0°", "40%", "7,500"]
 }
 
+test "a throw in the middle of a drag ends the drag" {
+  tab = open_game()
+  (left, top) = pixel_of(tab, 0.0, -61.0)
+  tab.point_at(css(".stage"), left, top)
+  tab.pointer_down()
+  tab.press("space")
+  wait(500ms)
+  tab.press("space")
+  tab.point_at(css(".stage"), left + 50.0, top)
+  expect tab.is_visible("Aim again") and dials(tab) == ["0°", "0°", "40%", "7,500"]
+}
+
 type Ending = released | released_outside | canceled | capture_lost | thrown
 
 fn end_drag(tab: BrowserTab, ending: Ending) {

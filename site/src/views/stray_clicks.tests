@@ -1,14 +1,30 @@
-// Page tests of double clicks, above all on a button that the first click takes away.
-import test_tabs { BrowserTab, css, role, wait }
-import vectors { vec2 }
-import ./probes {
-  dials, empty_the_purse, everything, ledger, open_game, open_phone, point_in, press_at, purse,
-  set_shot, status, throw_and_skip, throw_and_skip_by_space,
+// Page tests of double clicks, and of presses that come just after a dig ends or a button goes
+// away.
+import test_tabs { BrowserTab, becomes_true, css, role, wait }
+import ../probes {
+  dials, empty_the_purse, everything, figures, ledger, open_game, open_phone, point_in, press_at,
+  purse, set_shot, status, throw_and_skip, throw_and_skip_by_space,
 }
-import ./rules/flight { Vector }
-import ./samples { shot }
+import ../samples { shot }
 
 with test_tabs
+
+test "a double click throws the drop without skipping the dig" {
+  tab = open_game()
+  tab.double_click("Throw the drop")
+  expect tab.texts(css("#go")) == ["Skip to the end"]
+}
+
+test "a double click on Fly on leaves only one planet, even just after a question was declined" {
+  set_time_limit(120s)
+  tab = open_game(address: "/?expedition=9")
+  tab.click("Fly on")
+  if each(true, false) { tab.click("Stay") } else { tab.press("escape") }
+  set_shot(tab, shot(103, -60, 50, 9500))
+  throw_and_skip_by_space(tab)
+  tab.double_click("Fly on")
+  expect figures(tab)[0] == "Planet 2 of 5" and not tab.is_visible(role(:dialog))
+}
 
 test "Space throws after a double click on Stop, and takes no hint" {
   tab = open_game(address: "/?planet=2&throw=10_20_30")
@@ -203,6 +219,39 @@ test "a double click or tap on a button that opens a dialog leaves it open" {
   tab.visit("/?planet=1")
   _ = press_twice(tab, "How to play", is_by_finger)
   expect tab.is_visible(css(".help"))
+}
+
+test "a click on Stop that comes a moment late doesn't leave the planet" {
+  set_time_limit(120s)
+  (delay, planet) = each((250ms, "Pebble"), (1s, "Dumpling"))
+  tab = open_game()
+  tab.click("Throw the drop")
+  stop_box = tab.bounding_box("Stop")
+  expect becomes_true(30s, () => status(tab) == "You recovered 1 of 2 treasures.")
+  wait(delay)
+  press_at(tab, point_in(stop_box))
+  wait(1s)
+  expect tab.texts(css("h2")) == [planet]
+}
+
+test "no click where Stop was leaves the planet for half a second, after any dig on any screen" {
+  set_time_limit(120s)
+  (width, height) = each((1280, 800), (390, 800))
+
+  // These recover none, one and all of the treasures.
+  tab = open_game(address: each("/?planet=4&throw=58_50_55", "/", "/?throw=3_45_50"))
+  planet = tab.texts(css("h2"))
+  tab.resize(width, height)
+  for (delay, share_across) in [(0ms, 0.1), (250ms, 0.9), (480ms, 0.5)] {
+    for key in ["escape", "space"] { tab.press(key) }
+    stop_box = tab.bounding_box("Stop")
+    tab.press("space")
+    expect tab.is_visible("Aim again")
+    wait(delay)
+    press_at(tab, point_in(stop_box, share_across: share_across))
+    wait(750ms)
+    expect tab.texts(css("h2")) == planet
+  }
 }
 
 test "the summary's buttons wait half a second after a dig, but not after a reload" {

@@ -2,12 +2,12 @@
 import random
 import test_tabs { BrowserTab, css, wait }
 import vectors { vec2 }
-import ./probes {
+import ../probes {
   dials, everything, figures, open_phone, point_in, press_at, purse, remarks, set_shot,
   throw_and_skip,
 }
-import ./rules/flight { bearing }
-import ./samples { shot }
+import ../rules/flight { bearing }
+import ../samples { shot }
 
 with test_tabs
 
