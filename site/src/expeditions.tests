@@ -22,19 +22,6 @@ test "an expedition starts with 200 coins, gives each treasure's worth, and has 
     and tab.texts(css(".buttons button")) == ["Throw the drop", "Fly on"]
 }
 
-test "the size goes by 500s from 1,000 to 12,000, by its slider, buttons and keys" {
-  tab = set_out()
-  for key in ["e", "e", "q"] { tab.press(key) }
-  tab.click("Increase size")
-  expect dials(tab)[3] == "6,000" and figures(tab)[2] == "60 coins"
-  tab.type("Size", "12000")
-  tab.press("e")
-  expect dials(tab)[3] == "12,000" and ledger(tab)[0] == "12,000 units"
-  tab.type("Size", "1000")
-  tab.click("Decrease size")
-  expect dials(tab)[3] == "1,000" and figures(tab)[1..] == ["200 coins", "10 coins"]
-}
-
 test "a second drop brings water to a stranded pearl, as its forecast says" {
   set_time_limit(120s)
   tab = set_out()

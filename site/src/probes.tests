@@ -111,6 +111,7 @@ pub fn expect_picture_of(tab: BrowserTab, ground: Ground) {
 }
 
 pub fn dials(tab: BrowserTab) -> List<Text> { tab.texts(css(".dial .reading")) }
+pub fn size(tab: BrowserTab) -> Text { dials(tab)[3] }
 pub fn remarks(tab: BrowserTab) -> List<Text> { tab.texts(css(".treasures .remark")) }
 pub fn status(tab: BrowserTab) -> Text { tab.texts(css(".throwing [role=status]")).join("") }
 

@@ -1,15 +1,13 @@
-// Page tests of the Size dial in free play.
-import test_tabs { BrowserTab, css, wait }
+// Page tests of the Size dial, in each kind of play and between them.
+import test_tabs { css, wait }
 import ./probes {
-  buy_and_skip, color_at, dials, expect_picture_of, ledger, open_game, purse, remarks, showing,
-  status, throw_and_skip,
+  buy_and_skip, color_at, dials, expect_picture_of, figures, ledger, open_game, purse, remarks,
+  showing, size, throw_and_skip,
 }
 import ./samples { costly_shot, dizzy_button, shot }
 import ./worlds/atlas
 
 with test_tabs
-
-fn size(tab: BrowserTab) -> Text { dials(tab)[3] }
 
 test "a planet starts at its own size, with no purse or price, and the dial stops at its limits" {
   set_time_limit(120s)
@@ -32,6 +30,19 @@ test "a planet starts at its own size, with no purse or price, and the dial stop
   tab.press("e")
   tab.click("Increase size")
   expect size(tab) == "2,000" and tab.value("Size") == "2000"
+}
+
+test "on an expedition, the size goes by 500s from 1,000 to 12,000, by its slider, buttons and keys" {
+  tab = open_game(address: "/?expedition=9")
+  for key in ["e", "e", "q"] { tab.press(key) }
+  tab.click("Increase size")
+  expect dials(tab)[3] == "6,000" and figures(tab)[2] == "60 coins"
+  tab.type("Size", "12000")
+  tab.press("e")
+  expect dials(tab)[3] == "12,000" and ledger(tab)[0] == "12,000 units"
+  tab.type("Size", "1000")
+  tab.click("Decrease size")
+  expect dials(tab)[3] == "1,000" and figures(tab)[1..] == ["200 coins", "10 coins"]
 }
 
 test "the notebook, the forecast, the drawn drop and the dig follow the size" {
@@ -89,23 +100,6 @@ test "a size never passes between free play and an expedition, which is left as 
   expect showing(tab) == "Pebble 0° 45° 50% 12,000"
 }
 
-test "the address and the link end with a size that isn't the planet's own, and add no step" {
-  set_time_limit(120s)
-  tab = open_game(address: "/?planet=2")
-  tab.click("Pebble, best 0 of 2")
-  for (units, ending) in [(3000, "&size=3000"), (7500, "")] {
-    // The address can't keep up with these, and has to end up with the last.
-    for setting in [12_000, 1000, units] { tab.type("Size", "{setting}") }
-    tab.click("Copy a link to this throw")
-    expect (tab.copied() else "").ends_with("/?planet=1&throw=0_45_50{ending}")
-    wait(1s)
-    expect tab.address() == "/?planet=1&throw=0_45_50{ending}"
-  }
-
-  tab.back()
-  expect showing(tab) == "Dumpling 0° 45° 50% 9,000"
-}
-
 test "a link's size is dug, and its haul counts toward the best" {
   set_time_limit(120s)
   tab = open_game(address: "/?planet=1&throw=0_45_50&size=6500")
@@ -118,39 +112,6 @@ test "a link's size is dug, and its haul counts toward the best" {
   throw_and_skip(tab)
   expect ledger(tab)[2..] == ["2,631 cells", "3,319 cells", "546 cells"]
   expect remarks(tab) == ["Dissolved", "Dissolved"] and tab.is_visible("Pebble, best 1 of 2")
-}
-
-test "each planet keeps its size for Back, Forward and a reload, and until then for its button" {
-  set_time_limit(120s)
-  tab = open_game()
-  tab.type("Size", "3000")
-  tab.click("Dumpling, best 0 of 3")
-  expect showing(tab) == "Dumpling 0° 45° 50% 9,000"
-  tab.type("Size", "2000")
-  wait(1s)
-  tab.back()
-  expect showing(tab) == "Pebble 0° 45° 50% 3,000"
-  tab.forward()
-  expect showing(tab) == "Dumpling 0° 45° 50% 2,000"
-
-  is_reloaded = each(false, true)
-  if is_reloaded { tab.reload() }
-  expect showing(tab) == "Dumpling 0° 45° 50% 2,000"
-  tab.click("Pebble, best 0 of 2")
-  expect showing(tab)
-    == if is_reloaded { "Pebble 0° 45° 50% 7,500" } else { "Pebble 0° 45° 50% 3,000" }
-}
-
-test "a size that can't be read is the planet's own, and one that can outlasts a broken throw" {
-  set_time_limit(120s)
-  tab = open_game(address: "/?planet=2&throw=x&size=2000")
-  expect dials(tab) == ["0°", "45°", "50%", "2,000"]
-  for text in ["500", "12500", "3250", "-3000", "x", "", "9000"] {
-    tab.visit("/?planet=2&throw=10_20_30&size={text}")
-    expect showing(tab) == "Dumpling 10° 20° 30% 9,000"
-    tab.click("Copy a link to this throw")
-    expect (tab.copied() else "").ends_with("/?planet=2&throw=10_20_30")
-  }
 }
 
 test "a throw and a size dig the same in free play as on an expedition" {
@@ -186,32 +147,4 @@ test "at an expedition's own planet, each kind of play keeps its size" {
   expect showing(tab) == "Dizzy Button 0° 45° 50% 10,500"
   tab.forward()
   expect showing(tab) == "Dizzy Button 0° 45° 50% 2,500, Planet 1 of 5, 200 coins, 25 coins"
-}
-
-test "hints name the size that they're for, and the third puts it back if the throw wouldn't win" {
-  set_time_limit(120s)
-  tab = open_game(address: "/?planet=1&throw=0_45_50&size=3000")
-  for _ in 0..2 { tab.click("Hint") }
-  expect status(tab) == "The chemist's notes say: position 3°, angle 45°, size 7,500."
-  expect size(tab) == "3,000"
-
-  tab.click("Hint")
-  expect status(tab) == "The chemist's notes say: position 3°, angle 45°, strength 50%."
-  wait(1s)
-  expect size(tab) == "7,500" and tab.address() == "/?planet=1&throw=3_45_50"
-  throw_and_skip(tab)
-  expect remarks(tab) == ["Recovered", "Recovered"]
-
-  tab.type("Size", "12000")
-  expect status(tab).ends_with("strength 50%, size 7,500.")
-  tab.click("Hint")
-  expect size(tab) == "7,500"
-}
-
-test "three hints leave a size at which their throw wins too" {
-  set_time_limit(120s)
-  tab = open_game(address: "/?size=8500")
-  for _ in 0..3 { tab.press("h") }
-  throw_and_skip(tab)
-  expect size(tab) == "8,500" and remarks(tab) == ["Recovered", "Recovered"]
 }

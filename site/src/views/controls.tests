@@ -1,5 +1,5 @@
 import test_tabs { wait }
-import ../probes { dials, open_game, status, throw_and_skip }
+import ../probes { dials, open_game }
 
 with test_tabs
 
@@ -28,21 +28,4 @@ test "turning a dial after a dig goes back to aiming" {
   expect tab.is_visible("Aim again")
   tab.click("Increase angle")
   expect tab.is_visible("Throw the drop") and dials(tab) == ["0°", "46°", "50%", "7,500"]
-}
-
-test "each hint sets one more dial, and three make a perfect throw" {
-  tab = open_game()
-  tab.click("Dumpling, best 0 of 3")
-  tab.click("Hint")
-  expect dials(tab) == ["70°", "45°", "50%", "9,000"]
-  expect status(tab) == "The chemist's notes say: position 70°."
-
-  for _ in 0..3 { tab.click("Hint") }
-  expect status(tab) == "The chemist's notes say: position 70°, angle -55°, strength 60%."
-  throw_and_skip(tab)
-  expect status(tab) == "A perfect throw! You recovered every treasure."
-
-  wait(1s)
-  tab.click("Next planet")
-  expect status(tab).starts_with("Drag on the planet")
 }

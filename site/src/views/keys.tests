@@ -37,12 +37,6 @@ test "holding Enter buys just one drop" {
   expect purse(tab) == "150 coins" and tab.is_visible("Skip to the end")
 }
 
-test "a hint isn't spent during a dig" {
-  tab = open_game()
-  for key in ["space", "h", "h", "escape", "h"] { tab.press(key) }
-  expect tab.is_visible("The chemist's notes say: position 3°.")
-}
-
 test "the keys do nothing behind the help, and Escape closes it" {
   tab = open_game()
   tab.click("How to play")

@@ -38,15 +38,3 @@ test "a link that was shared long ago still opens the same planet, and digs the 
   expect tab.texts(css(".ledger dd")) == ["1,648 cells", "2,087 cells", "235 cells"]
   expect tab.is_visible("3 wasted")
 }
-
-test "a reload stays on the planet that was chosen" {
-  tab = open_game()
-  tab.click("Thirst, best 0 of 3")
-  tab.reload()
-  expect tab.texts(css("h2")) == ["Thirst"]
-}
-
-test "a broken link opens the first planet" {
-  tab = open_game(address: "/?planet=0&throw=999_x")
-  expect tab.texts(css("h2")) == ["Pebble"] and dials(tab) == ["0°", "45°", "50%", "7,500"]
-}

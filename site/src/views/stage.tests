@@ -2,7 +2,8 @@ import test_tabs { BrowserTab, TestColor, becomes_true, css, wait }
 import vectors { vec2 }
 import ../paint/perches
 import ../probes {
-  color_at, is_ruby_red, ledger, open_game, pixel_of, remarks, set_dials, tag_of, throw_and_skip,
+  color_at, expect_picture_of, is_ruby_red, ledger, looks_like, open_game, pixel_of, remarks,
+  set_dials, tag_of, throw_and_skip,
 }
 import ../rules/dig { Mark }
 import ../rules/flight { Throw, Vector, bearing, center_of, nearest_spot }
@@ -13,6 +14,47 @@ import ../worlds/atlas
 import ../worlds/charted
 
 with test_tabs
+
+test "the picture shows the planet, then the tunnels that were dug, and then the planet again" {
+  set_time_limit(120s)
+  planet = charted.recipes[0].level().planet
+  tab = open_game()
+  expect_picture_of(tab, planet.ground)
+
+  tab.click("Throw the drop")
+  wait(16s)
+  expect_picture_of(tab, first_dig().ground)
+
+  tab.click("Aim again")
+  wait(500ms)
+  expect_picture_of(tab, planet.ground)
+}
+
+test "the drop is drawn in the chemist's hand until it's thrown, and then it digs" {
+  tab = open_game()
+  expect color_at(tab, "figures", 0, -93).g == 255 and looks_like(tab, 7, -80) == "chalk"
+  tab.click("Throw the drop")
+  wait(1s)
+  expect color_at(tab, "figures", 0, -93).a == 0 and looks_like(tab, 7, -80) == "water"
+}
+
+test "a recovered treasure leaves its cave for the sky, and a lost one leaves a cross" {
+  [ruby, pearl] = charted.recipes[0].level().planet.treasures else panic("Pebble has two treasures")
+  tab = open_game()
+  expect is_ruby_red(color_at(tab, "figures", ruby.home.x, ruby.home.y))
+  expect color_at(tab, "figures", pearl.home.x, pearl.home.y).g > 230
+
+  throw_and_skip(tab)
+  wait(2s)
+  expect not is_ruby_red(color_at(tab, "figures", ruby.home.x, ruby.home.y))
+  expect color_at(tab, "figures", pearl.home.x, pearl.home.y)
+    == TestColor { r: 255, g: 107, b: 122, a: 255 }
+
+  // The tunnel's mouth is just clockwise of the chemist, who's at the top.
+  expect List
+    .filled_by(8, step => nearest_spot(bearing(F64(6 + step)) * 97.0))
+    .any(spot => { is_ruby_red(color_at(tab, "figures", spot.x, spot.y)) })
+}
 
 // A thin line can pass between the centers of cells, so this looks at the neighbors too.
 fn is_marked(tab: BrowserTab, mark: Mark) -> Bool {

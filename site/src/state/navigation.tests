@@ -1,10 +1,11 @@
-// Page tests of the address, the browser's history, and the throw that each planet was left with.
+// Page tests of the address, the browser's history, and the shot that each planet was left with.
 import test_tabs { BrowserTab, css, wait }
-import ./probes {
-  expect_picture_of, open_game, pixel_of, remarks, set_dials, showing, status, throw_and_skip,
+import ../probes {
+  dials, expect_picture_of, open_game, pixel_of, remarks, set_dials, showing, status,
+  throw_and_skip,
 }
-import ./rules/flight { Throw }
-import ./worlds/atlas
+import ../rules/flight { Throw }
+import ../worlds/atlas
 
 with test_tabs
 
@@ -20,6 +21,47 @@ test "the address follows the dials, so a reload keeps the throw" {
   expect remarks(tab).count(remark => remark == "Recovered") == 5
 }
 
+test "a reload stays on the planet that was chosen" {
+  tab = open_game()
+  tab.click("Thirst, best 0 of 3")
+  tab.reload()
+  expect tab.texts(css("h2")) == ["Thirst"]
+}
+
+test "a broken link opens the first planet" {
+  tab = open_game(address: "/?planet=0&throw=999_x")
+  expect tab.texts(css("h2")) == ["Pebble"] and dials(tab) == ["0°", "45°", "50%", "7,500"]
+}
+
+test "the address and the link end with a size that isn't the planet's own, and add no step" {
+  set_time_limit(120s)
+  tab = open_game(address: "/?planet=2")
+  tab.click("Pebble, best 0 of 2")
+  for (units, ending) in [(3000, "&size=3000"), (7500, "")] {
+    // The address can't keep up with these, and has to end up with the last.
+    for setting in [12_000, 1000, units] { tab.type("Size", "{setting}") }
+    tab.click("Copy a link to this throw")
+    expect (tab.copied() else "").ends_with("/?planet=1&throw=0_45_50{ending}")
+    wait(1s)
+    expect tab.address() == "/?planet=1&throw=0_45_50{ending}"
+  }
+
+  tab.back()
+  expect showing(tab) == "Dumpling 0° 45° 50% 9,000"
+}
+
+test "a size that can't be read is the planet's own, and one that can outlasts a broken throw" {
+  set_time_limit(120s)
+  tab = open_game(address: "/?planet=2&throw=x&size=2000")
+  expect dials(tab) == ["0°", "45°", "50%", "2,000"]
+  for text in ["500", "12500", "3250", "-3000", "x", "", "9000"] {
+    tab.visit("/?planet=2&throw=10_20_30&size={text}")
+    expect showing(tab) == "Dumpling 10° 20° 30% 9,000"
+    tab.click("Copy a link to this throw")
+    expect (tab.copied() else "").ends_with("/?planet=2&throw=10_20_30")
+  }
+}
+
 test "a planet keeps a throw that was changed just before leaving, for its button and for Back" {
   set_time_limit(120s)
   tab = open_game(address: "/?planet=8&throw=205_58_68")
@@ -32,6 +74,27 @@ test "a planet keeps a throw that was changed just before leaving, for its butto
   expect showing(tab) == "Pebble 0° 45° 50% 7,500"
   tab.back()
   expect showing(tab) == "Onion 205° 58° 69% 12,000"
+}
+
+test "each planet keeps its size for Back, Forward and a reload, and until then for its button" {
+  set_time_limit(120s)
+  tab = open_game()
+  tab.type("Size", "3000")
+  tab.click("Dumpling, best 0 of 3")
+  expect showing(tab) == "Dumpling 0° 45° 50% 9,000"
+  tab.type("Size", "2000")
+  wait(1s)
+  tab.back()
+  expect showing(tab) == "Pebble 0° 45° 50% 3,000"
+  tab.forward()
+  expect showing(tab) == "Dumpling 0° 45° 50% 2,000"
+
+  is_reloaded = each(false, true)
+  if is_reloaded { tab.reload() }
+  expect showing(tab) == "Dumpling 0° 45° 50% 2,000"
+  tab.click("Pebble, best 0 of 2")
+  expect showing(tab)
+    == if is_reloaded { "Pebble 0° 45° 50% 7,500" } else { "Pebble 0° 45° 50% 3,000" }
 }
 
 test "Back and Forward go between the planets that the dice gave" {
