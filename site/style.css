@@ -6,6 +6,8 @@
   --font-heading: "Iowan Old Style", "Palatino Linotype", Palatino, Georgia, serif;
   --solvent: #b6ff5c;
   --gold: #ffd23c;
+  --panel: #13152e;
+  --raised: #292d55;
   --line: rgb(190 200 255 / 0.14);
   --bar-height: 3.75rem;
   --notebook-width: 23rem;
@@ -44,16 +46,23 @@ main {
 /* The notebook */
 
 .notebook {
-  display: flex;
-  flex-direction: column;
+  display: grid;
+  grid-template-columns: minmax(0, 1fr);
   width: 100%;
   border: 1px solid var(--line);
   border-radius: 1rem;
-  background: #13152e;
+  background: var(--panel);
 }
 
 .notebook > * { padding: 0.8rem 1.1rem; }
 .notebook > * + * { border-top: 1px solid var(--line); }
+
+/* Each layout, at the end of this file, puts these parts in its own order. */
+.notebook > hgroup { grid-area: name; }
+.notebook > .purse { grid-area: purse; }
+.notebook > .treasures { grid-area: treasures; }
+.notebook > .ledger { grid-area: ledger; }
+.notebook > .throwing { grid-area: throwing; }
 
 .dial {
   display: grid;
@@ -70,7 +79,7 @@ main {
 .reading { font-variant-numeric: tabular-nums; text-align: end; }
 .buttons { display: flex; gap: 0.5rem; margin-top: 0.6rem; }
 .buttons button { min-height: 2.75rem; }
-.buttons button:not(.primary) { background: #292d55; }
+.buttons button:not(.primary) { background: var(--raised); }
 .buttons button:hover { filter: brightness(1.12); }
 #go { flex: 1; background: var(--solvent); color: #14240a; font-size: 1rem; font-weight: 650; }
 
@@ -99,6 +108,10 @@ main {
 .ledger dl div { display: block; }
 .ledger dt { color: var(--foreground); font-size: inherit; font-weight: normal; }
 .ledger dd { margin: 0 0 0 1rem; color: var(--muted-foreground); }
+
+@media (width <= 56rem) {
+  .ledger dl { font-size: 0.75rem; }
+}
 
 .gauge {
   display: flex;
@@ -135,7 +148,7 @@ main {
 .summary :is(th, td) { height: auto; padding: 0.25rem 0.3rem; background: none; }
 .summary dl { display: grid; grid-template-columns: 1fr 1fr; gap: 0.4rem 0.5rem; margin: 0.7rem 0 0; }
 .summary .buttons button { flex: 1; }
-dialog.confirm { border: 1px solid var(--line); background: #13152e; }
+dialog.confirm { border: 1px solid var(--line); background: var(--panel); }
 
 /* The bar along the top */
 
@@ -150,7 +163,7 @@ dialog.confirm { border: 1px solid var(--line); background: #13152e; }
 .bar h1 { flex: 1; margin: 0; font: 1.35rem / 1.1 var(--font-heading); }
 .bar h1 em { color: var(--solvent); }
 .tools { display: flex; }
-.set-out { flex: none; border-radius: 2rem; background: #292d55; color: var(--gold); }
+.set-out { flex: none; border-radius: 2rem; background: var(--raised); color: var(--gold); }
 .set-out[aria-current] { box-shadow: 0 0 0 2px var(--solvent); }
 .planets { display: flex; align-items: center; gap: 0.5rem; }
 
@@ -161,7 +174,7 @@ dialog.confirm { border: 1px solid var(--line); background: #13152e; }
   height: 2.3rem;
   padding: 3px;
   border-radius: 50%;
-  background: conic-gradient(#ffd23c var(--share, 0%), var(--line) 0);
+  background: conic-gradient(var(--gold) var(--share, 0%), var(--line) 0);
 }
 
 .orb span {
@@ -177,89 +190,133 @@ dialog.confirm { border: 1px solid var(--line); background: #13152e; }
   font-weight: 650;
 }
 
-.orb.perfect svg { color: #ffd23c; fill: currentColor; }
+.orb.perfect svg { color: var(--gold); fill: currentColor; }
 .orb:hover span { filter: brightness(1.3); }
 .orb[aria-current] { box-shadow: 0 0 0 2px #0c0d22, 0 0 0 4px var(--solvent); }
 
+/* On a small laptop, the bar is drawn tighter. */
+@media (56rem < width <= 62rem) {
+  .bar { gap: 0.25rem 0.5rem; }
+  .bar h1 { font-size: 1.05rem; }
+}
+
+/* On anything narrower, its buttons are smaller too. */
+@media (width <= 56rem) {
+  .bar { gap: 0.25rem 0.5rem; padding: 0.5rem 0.75rem 0; }
+  .bar h1 { font-size: min(1.05rem, 4vw); }
+  .set-out { min-height: 2.1rem; padding: 0 0.5rem; font-size: 0.8rem; }
+  .set-out svg { display: none; }
+  .orb { width: 2.1rem; height: 2.1rem; }
+
+  /* Upright, the planets have a second row to themselves. */
+  @media (orientation: portrait) {
+    .bar { flex-wrap: wrap; }
+    .planets { order: 1; justify-content: space-between; gap: 0; width: 100%; }
+  }
+
+  /* A phone on its side has one row, with no room for the title as well as the buttons. */
+  @media (orientation: landscape) and (width <= 50rem) {
+    .bar { justify-content: space-between; gap: 0.25rem; }
+    .bar h1 { position: absolute; clip-path: inset(50%); }
+    .planets { gap: 0.15rem; }
+  }
+}
+
 /* The help */
 
-.help { width: min(44rem, 100vw - 2rem); max-width: none; border: 1px solid var(--line); background: #13152e; }
+.help { width: min(44rem, 100vw - 2rem); max-width: none; border: 1px solid var(--line); background: var(--panel); }
 .help header { display: flex; align-items: center; justify-content: space-between; }
 .help li + li { margin-top: 0.4rem; }
 .help strong { color: var(--solvent); }
 .help h3 { margin-top: 1rem; }
 .help .shortcuts { display: block; columns: 2; column-gap: 2rem; }
 
-/* Small screens. The planet, the button that throws and any purse all show without scrolling. */
+/*
+The three layouts of the planet and the notebook: roomy, upright and sideways. Every screen gets just one, so each can
+be read by itself. In all of them, the planet, the button that throws and any purse show without scrolling.
+*/
 
-@media (max-width: 62rem) {
-  .bar { gap: 0.25rem 0.5rem; }
-  .bar h1 { font-size: min(1.05rem, 4vw); }
+/* Roomy, for a laptop or a large tablet. The notebook is beside the planet, and begins with the planet's name. */
+@media (width > 56rem) and (height > 32rem) {
+  .notebook { grid-template-areas: "name" "purse" "treasures" "ledger" "throwing"; }
+
+  /* If the notebook may not fit, the dials come before the treasures, and the planet stays in view as they scroll. */
+  @media (height <= 49rem) {
+    .notebook { grid-template-areas: "name" "purse" "throwing" "treasures" "ledger"; }
+    .stage { position: sticky; top: 0; align-self: start; }
+  }
 }
 
-@media (max-width: 56rem) {
-  .bar { padding: 0.5rem 0.75rem 0; }
-  .set-out { min-height: 2.1rem; padding: 0 0.5rem; font-size: 0.8rem; }
-  .set-out svg { display: none; }
-  .orb { width: 2.1rem; height: 2.1rem; }
-  .ledger dl { font-size: 0.75rem; }
-}
-
-/* If the notebook may not fit, the dials come before the treasures, and the planet stays in view. */
-@media (max-height: 49rem) and (orientation: landscape) {
-  .stage { position: sticky; top: 0; align-self: start; }
-  .notebook > :is(.treasures, .ledger) { order: 1; }
-}
-
-/* On a phone they come first, so that they're beside the planet. */
-@media (max-width: 56rem), (max-height: 32rem) and (orientation: landscape) {
-  .purse dd { font-size: 0.9rem; }
-  .notebook > .purse { order: -3; padding-block: 0.5rem 0; border-top: 0; }
-  .notebook > .throwing { order: -2; padding-top: 0.4rem; border-top: 0; }
-  .notebook > .treasures { order: -1; }
-  .notebook > hgroup { border-top: 1px solid var(--line); }
-}
-
-@media (max-width: 56rem) and (orientation: portrait) {
-  .bar { flex-wrap: wrap; }
-  .planets { order: 1; justify-content: space-between; gap: 0; width: 100%; }
+/* Upright, for a phone or a tablet. The notebook is below the planet, and begins with the purse and the dials. */
+@media (orientation: portrait) and (width <= 56rem) {
   main { grid-template-columns: minmax(0, 1fr); padding: 0 0 0.75rem; }
+  .notebook { grid-template-areas: "purse" "throwing" "treasures" "name" "ledger"; width: min(100% - 1.5rem, 34rem); }
+  .notebook > .purse { padding-block: 0.5rem 0; border-top: 0; }
+  .notebook > .throwing { padding-top: 0.4rem; border-top: 0; }
+  .notebook > hgroup { border-top: 1px solid var(--line); }
+  .purse dd { font-size: 0.9rem; }
 
-  /* The planet leaves room for the dials and the buttons, and on an expedition for the purse. */
-  .stage { width: min(100%, 62dvh, max(100dvh - 21.75rem, 12.5rem)); }
-  main:has(.expedition) .stage { width: min(100%, 62dvh, max(100dvh - 26rem, clamp(12.5rem, 100dvh - 24.5rem, 17rem))); }
-  .notebook { width: min(100% - 1.5rem, 34rem); }
+  /* The planet gets the height that the rest of the first screen leaves. These are a touch screen's heights, with gaps. */
+  .stage {
+    --two-row-bar: 6rem;
+    --status: 3.375rem;
+    --four-dials: 9rem;
+    --buttons: 3.375rem;
+    --height-left: calc(100dvh - var(--two-row-bar) - var(--status) - var(--four-dials) - var(--buttons));
+    --picture: var(--height-left);
+    --smallest-picture: 12.5rem;
+    width: min(100%, 62dvh, max(var(--smallest-picture), var(--picture)));
+  }
+
+  /* An expedition has a purse too. Once the picture is a fair size, it also lets the top of the treasures show. */
+  main:has(.expedition) .stage {
+    --purse: 2.75rem;
+    --fair-picture: 17rem;
+    --glimpse: 1.5rem;
+    --left-by-purse: calc(var(--height-left) - var(--purse));
+    --picture: clamp(var(--left-by-purse) - var(--glimpse), var(--fair-picture), var(--left-by-purse));
+  }
+
+  /* Here all of that and the smallest picture don't fit, so an expedition's status goes below its buttons. */
+  @media (height <= 37rem) {
+    .expedition > .throwing:has(.controls) { display: flex; flex-direction: column-reverse; gap: 0.3rem; }
+  }
 }
 
-@media (max-height: 32rem) and (orientation: landscape) {
-  :root { --bar-height: 3rem; --notebook-width: 20rem; }
-  .bar { padding-block: 0; }
-  .notebook { margin-bottom: 0.5rem; }
-}
+/* Sideways, for a phone on its side or a small window. The notebook is beside the planet, and begins with the purse and the dials. */
+@media (orientation: landscape) and ((width <= 56rem) or (height <= 32rem)) {
+  .notebook { grid-template-areas: "purse" "throwing" "treasures" "name" "ledger"; }
+  .notebook > .purse { padding-block: 0.5rem 0; border-top: 0; }
+  .notebook > .throwing { padding-top: 0.4rem; border-top: 0; }
+  .notebook > hgroup { border-top: 1px solid var(--line); }
+  .purse dd { font-size: 0.9rem; }
 
-@media (max-width: 38rem) and (orientation: landscape) {
-  :root { --notebook-width: 20rem; }
-}
+  /* If the notebook may not fit, the planet stays in view as it scrolls. */
+  @media (height <= 49rem) {
+    .stage { position: sticky; top: 0; align-self: start; }
+  }
 
-/* On the shortest screens, the status makes way for the buttons. */
-@media (max-height: 37rem) and (orientation: portrait) {
-  .expedition > .throwing:has(.controls) { display: flex; flex-direction: column-reverse; gap: 0.3rem; }
-}
+  /* On a phone, or in a window as narrow as one, a slimmer notebook leaves more for the planet. */
+  @media (height <= 32rem) or (width <= 38rem) {
+    :root { --notebook-width: 20rem; }
+  }
 
-@media (max-height: 22.5rem) and (orientation: landscape) {
-  .throwing:has(.controls) { display: flex; flex-direction: column-reverse; gap: 0.3rem; }
-  .controls .buttons { margin-top: 0.3rem; }
-}
+  /* On a phone, a slimmer bar leaves the planet more height. */
+  @media (height <= 32rem) {
+    :root { --bar-height: 3rem; }
+    .bar { padding-block: 0; }
+    .notebook { margin-bottom: 0.5rem; }
+  }
 
-/* Below a purse, so do the dials. */
-@media (max-height: 19rem) and (orientation: landscape) {
-  .expedition .controls { display: flex; flex-direction: column; }
-  .expedition .controls .buttons { order: -1; margin-block: 0 0.3rem; }
-}
+  /* On a small phone, the status goes below the buttons. */
+  @media (height <= 22.5rem) {
+    .throwing:has(.controls) { display: flex; flex-direction: column-reverse; gap: 0.3rem; }
+    .controls .buttons { margin-top: 0.3rem; }
+  }
 
-/* A phone on its side has no room for the title as well as the buttons. */
-@media (max-width: 50rem) and (orientation: landscape) {
-  .bar { justify-content: space-between; gap: 0.25rem; }
-  .bar h1 { position: absolute; clip-path: inset(50%); }
-  .planets { gap: 0.15rem; }
+  /* On the smallest, a purse and four dials leave no room for the buttons, so those go above the dials. */
+  @media (height <= 19rem) {
+    .expedition .controls { display: flex; flex-direction: column; }
+    .expedition .controls .buttons { order: -1; margin-block: 0 0.3rem; }
+  }
 }
