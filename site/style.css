@@ -6,6 +6,8 @@
   --font-heading: "Iowan Old Style", "Palatino Linotype", Palatino, Georgia, serif;
   --solvent: #b6ff5c;
   --gold: #ffd23c;
+  --space: #090a1c;
+  --orb-rim: #0c0d22;
   --panel: #13152e;
   --raised: #292d55;
   --line: rgb(190 200 255 / 0.14);
@@ -14,7 +16,7 @@
 }
 
 body {
-  background: url(/stars.svg), radial-gradient(ellipse at 35% 45%, #191a40, #090a1c 75%) #090a1c;
+  background: url(/stars.svg), radial-gradient(ellipse at 35% 45%, #191a40, var(--space) 75%) var(--space);
 }
 
 .game { min-height: 100dvh; background: none; }
@@ -182,7 +184,7 @@ dialog.confirm { border: 1px solid var(--line); background: var(--panel); }
   width: 100%;
   height: 100%;
   place-items: center;
-  border: 2px solid #0c0d22;
+  border: 2px solid var(--orb-rim);
   border-radius: 50%;
   background: radial-gradient(circle at 35% 30%, hsl(var(--hue) 40% 38%), hsl(var(--hue) 45% 18%));
   color: #fff;
@@ -192,7 +194,7 @@ dialog.confirm { border: 1px solid var(--line); background: var(--panel); }
 
 .orb.perfect svg { color: var(--gold); fill: currentColor; }
 .orb:hover span { filter: brightness(1.3); }
-.orb[aria-current] { box-shadow: 0 0 0 2px #0c0d22, 0 0 0 4px var(--solvent); }
+.orb[aria-current] { box-shadow: 0 0 0 2px var(--orb-rim), 0 0 0 4px var(--solvent); }
 
 /* On a small laptop, the bar is drawn tighter. */
 @media (56rem < width <= 62rem) {
@@ -200,7 +202,7 @@ dialog.confirm { border: 1px solid var(--line); background: var(--panel); }
   .bar h1 { font-size: 1.05rem; }
 }
 
-/* On anything narrower, its buttons are smaller too. */
+/* On a tablet or a phone, the bar is tight and its buttons are smaller. */
 @media (width <= 56rem) {
   .bar { gap: 0.25rem 0.5rem; padding: 0.5rem 0.75rem 0; }
   .bar h1 { font-size: min(1.05rem, 4vw); }
@@ -277,7 +279,7 @@ be read by itself. In all of them, the planet, the button that throws and any pu
     --picture: clamp(var(--left-by-purse) - var(--glimpse), var(--fair-picture), var(--left-by-purse));
   }
 
-  /* Here all of that and the smallest picture don't fit, so an expedition's status goes below its buttons. */
+  /* On a short phone, even the smallest picture leaves too little for an expedition, so its status goes below the buttons. */
   @media (height <= 37rem) {
     .expedition > .throwing:has(.controls) { display: flex; flex-direction: column-reverse; gap: 0.3rem; }
   }
@@ -314,7 +316,7 @@ be read by itself. In all of them, the planet, the button that throws and any pu
     .controls .buttons { margin-top: 0.3rem; }
   }
 
-  /* On the smallest, a purse and four dials leave no room for the buttons, so those go above the dials. */
+  /* On the smallest phone, a purse and four dials leave no room for the buttons, so those go above the dials. */
   @media (height <= 19rem) {
     .expedition .controls { display: flex; flex-direction: column; }
     .expedition .controls .buttons { order: -1; margin-block: 0 0.3rem; }
